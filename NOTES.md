@@ -1,0 +1,19 @@
+# Notes
+
+## Open questions about the spec
+- **What does "receive something unexpected" mean with several senders?** Order is only promised for
+  each pair, so a message from one peer can arrive while a role is still waiting for another. We take
+  "following its machine" to mean that a role reads only from the peers that its current state names,
+  and leaves other peers' messages queued.
+- **Is stopping an act?** We say that it is. A role that can't tell whether it's finished or has more
+  to do is rejected, since it might wait forever.
+
+## Rules that must always hold
+1. If everyone follows their machine, nobody is left waiting for a message that will never come.
+2. If everyone follows their machine, nobody reads a message that they don't expect, and no message
+   is left unread at the end.
+3. Every run that the description allows is accepted by all the monitors.
+4. The monitors, taken together, allow no conversation that the description doesn't.
+5. A description in which a role would have to act on a choice that it wasn't told about is rejected,
+   with that role and two branches that it really can't tell apart.
+6. A monitor that refuses an event stays as it was, and says exactly what it would have accepted.
