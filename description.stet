@@ -20,6 +20,10 @@ pub data Branch<Role, Label> { to: Role, label: Label, steps: List<Step<Role, La
 
 pub data Message<Role, Label> { from: Role, to: Role, label: Label }
 
+pub fn Message.involves<Role: Equal, Label>(self, role: Role) -> Bool {
+  @from == role or @to == role
+}
+
 Message<Role: Shown, Label: Shown> is Shown {
   fn text(self) -> Text { "{@from} -> {@to}: {@label}" }
 }

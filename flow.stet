@@ -15,7 +15,7 @@ pub const start: NodeId = 0
 // exits of a node have the same sender.
 pub data Node { exits: List<EdgeId>, place: Place }
 
-pub data Edge<Role, Label> { message: Message<Role, Label>, target: NodeId }
+pub data Edge<Role, Label> { source: NodeId, message: Message<Role, Label>, target: NodeId }
 
 pub data Flow<Role, Label> { nodes: List<Node>, edges: List<Edge<Role, Label>> }
 
@@ -27,14 +27,14 @@ pub fn build<Role: Name, Label: Name>(steps: [Step<Role, Label>]) -> Flow<Role, 
 }
 
 // Returns the roles in the order in which the description first mentions them.
-pub fn Flow.roles<Role: Name, Label>(self) -> List<Role> {
+pub fn Flow.roles<Role: Name, Label>(self) -> Set<Role> {
   var roles = Set<Role>()
   for edge in @edges {
     roles.add(edge.message.from)
     roles.add(edge.message.to)
   }
 
-  roles.into_list()
+  roles
 }
 
 type Builder<Role: Name, Label: Name> {
@@ -104,7 +104,7 @@ fn Builder.add_edge(edit self, node: NodeId, message: Message<Role, Label>) {
   if message.from == message.to { fail @malformed(:message_to_self(message)) }
 
   edge = @flow.edges.size
-  @flow.edges.push(Edge { message, target: node })
+  @flow.edges.push(Edge { source: node, message, target: node })
   @flow.nodes[node].exits.push(edge)
   @loose.push(edge)
 }

@@ -38,7 +38,7 @@ test "branches join again after their choice" {
   ]
 
   expect arrows(steps) == ["0 yes 1", "0 no 2", "1 hello 2", "2 hello 3"]
-  expect build(steps).roles() == [:bo, :cy, :ann]
+  expect build(steps).roles().keys() == [:bo, :cy, :ann]
 }
 
 test "a loop is left by reaching the end of its steps" {

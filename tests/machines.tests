@@ -1,0 +1,83 @@
+// The machines that accepted descriptions give.
+import conversation { UnknownRole }
+import ./shop { Party, Steps, Word, branch, checkout }
+
+fn machine(steps: Steps, role: Party) -> Text { "{conversation.project(steps).machine(role)}" }
+
+test "each role gets its own part of a checkout" {
+  expect conversation.project(checkout()).roles() == [:buyer, :seller, :bank]
+  expect machine(checkout(), :buyer) == """
+    0: send order to seller -> 1
+    1: receive quote from seller -> 2
+    2: send counter to seller -> 1
+    2: send accept to seller -> 3
+    2: send decline to seller -> 4
+    3: receive paid from bank -> 4
+    4: finished
+    """
+  expect machine(checkout(), :bank) == """
+    0: receive charge from seller -> 1
+    0: receive cancel from seller -> 2
+    1: send paid to buyer -> 2
+    2: finished
+    """
+}
+
+test "a role needn't be told of a choice if it does the same either way" {
+  ship: Steps = [:message(:courier, :buyer, :ship)]
+  steps: Steps = [
+    :choice(:buyer, [branch(:seller, :accept, ship), branch(:seller, :decline, ship)]),
+  ]
+  expect machine(steps, :courier) == "0: send ship to buyer -> 1\n1: finished"
+}
+
+test "branches stay merged until the role is told" {
+  quote: Steps = [:message(:bank, :seller, :quote)]
+  steps: Steps = [
+    :choice(:buyer, [
+      branch(:seller, :accept, quote + [:message(:seller, :bank, :charge)]),
+      branch(:seller, :decline, quote + [:message(:seller, :bank, :cancel)]),
+    ]),
+  ]
+
+  expect machine(steps, :bank) == """
+    0: send quote to seller -> 1
+    1: receive charge from seller -> 2
+    1: receive cancel from seller -> 2
+    2: finished
+    """
+}
+
+test "a role is finished once an endless loop goes on without it" {
+  steps: Steps = [
+    :message(:bank, :seller, :paid),
+    :loop("forever", [:message(:seller, :courier, :ship), :repeat("forever")]),
+  ]
+
+  expect machine(steps, :bank) == "0: send paid to seller -> 1\n1: finished"
+  expect machine(steps, :courier) == "0: receive ship from seller -> 0"
+}
+
+test "each monitor follows its own run" {
+  protocol = conversation.project(checkout())
+  var first = protocol.monitor(:bank), second = protocol.monitor(:bank)
+  first.receive(:seller, :cancel)
+  second.receive(:seller, :charge)
+  expect first.is_finished() and second.expected() == [:send(:buyer, :paid)]
+}
+
+test "a role that's never mentioned has no monitor" {
+  expect conversation.project(checkout()).monitor(:courier) fails UnknownRole { role: :courier }
+  expect conversation.project<Party, Word>([]).roles().is_empty()
+}
+
+data Robot { cell: Int, arm: Text }
+
+test "roles and labels can be records and text" {
+  left = Robot { cell: 1, arm: "left" }
+  right = Robot { cell: 1, arm: "right" }
+  protocol = conversation.project<Robot, Text>([:message(left, right, "take")])
+  var monitor = protocol.monitor(right)
+  monitor.receive(Robot { cell: 1, arm: "left" }, "take")
+  expect monitor.is_finished()
+}

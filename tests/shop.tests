@@ -1,0 +1,28 @@
+// The roles, labels and shorthand that the examples share.
+import conversation { Branch, Step }
+
+pub type Party = buyer | seller | bank | courier
+pub type Word = order | quote | counter | accept | decline | charge | cancel | paid | ship
+pub type Steps = List<Step<Party, Word>>
+
+pub fn branch(to: Party, label: Word, take steps: Steps = []) -> Branch<Party, Word> {
+  Branch { to, label, steps }
+}
+
+// The buyer haggles, and the bank only hears how that ended.
+pub fn checkout() -> Steps {
+  [
+    :message(:buyer, :seller, :order),
+    :loop("haggle", [
+      :message(:seller, :buyer, :quote),
+      :choice(:buyer, [
+        branch(:seller, :counter, [:repeat("haggle")]),
+        branch(:seller, :accept, [
+          :message(:seller, :bank, :charge),
+          :message(:bank, :buyer, :paid),
+        ]),
+        branch(:seller, :decline, [:message(:seller, :bank, :cancel)]),
+      ]),
+    ]),
+  ]
+}
