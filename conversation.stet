@@ -6,6 +6,7 @@ import ./description
 import ./flow
 import ./machine
 import ./projection
+import ./unseen_choice
 
 // Any type that can be a Map's key, and owns its data, can be a role or a label.
 pub trait Name = description.Name
@@ -16,6 +17,8 @@ pub type Message<Role, Label> = description.Message<Role, Label>
 pub type Place = description.Place
 pub type Flaw<Role, Label> = description.Flaw<Role, Label>
 pub type Malformed<Role, Label> = description.Malformed<Role, Label>
+pub type UnseenChoice<Role, Label> = unseen_choice.UnseenChoice<Role, Label>
+pub type Alternative<Role, Label> = unseen_choice.Alternative<Role, Label>
 
 pub type Event<Role, Label> = machine.Event<Role, Label>
 pub type Machine<Role: Name, Label: Name> = machine.Machine<Role, Label>
@@ -28,6 +31,20 @@ pub type Protocol<Role: Name, Label: Name> {
   machines: List<Frozen<Machine<Role, Label>>>,
 } where roles_in_order.size == machines.size
 
+// Why a description was turned away.
+pub type Rejection<Role, Label> =
+  | malformed(Malformed<Role, Label>)
+  | unseen_choice(UnseenChoice<Role, Label>)
+
+Rejection<Role: Shown, Label: Shown> is Shown {
+  fn text(self) -> Text {
+    match self {
+      :malformed(malformed) => "{malformed}"
+      :unseen_choice(unseen) => "{unseen}"
+    }
+  }
+}
+
 // The description never mentions this role.
 pub data UnknownRole<Role> { role: Role }
 
@@ -37,10 +54,13 @@ UnknownRole<Role: Shown> is Shown {
 
 // Checks a description, and derives each role's machine from it.
 pub fn project<Role: Name, Label: Name>(steps: [Step<Role, Label>]) -> Protocol<Role, Label>
-    fails Malformed<Role, Label> {
-  graph = flow.build(steps)
+    fails Rejection<Role, Label> {
+  graph = flow.build(steps) catch e { fail :malformed(e) }
   roles = graph.roles()
-  machines = roles.map(role => Frozen.of(projection.machine_for(graph, role)))
+  machines = roles.map(role => Frozen.of(projection.machine_for(graph, role))) catch e {
+    fail :unseen_choice(e)
+  }
+
   Protocol { roles_in_order: roles, machines }
 }
 

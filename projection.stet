@@ -1,21 +1,25 @@
 // Derives a role's machine from the conversation's graph, by the subset construction: a state
 // stands for all the edges that could be the role's next event. Branches therefore merge for as
 // long as they look the same to the role.
+import ./conflict
 import ./description { Name }
 import ./flow { EdgeId, Flow, NodeId, start }
-import ./machine { Machine, State, StateId }
+import ./machine { Event, Machine, State, StateId }
+import ./unseen_choice
 import ./view
 
+// Fails if the role would have to act on a choice that it wasn't told about.
 pub fn machine_for<Role: Name, Label: Name>(
   flow: Flow<Role, Label>,
   role: Role,
 ) -> Machine<Role, Label> {
-  var found = Found {}, states = List<State<Role, Label>>()
-  _ = found.state_at(flow, role, [start])
+  var found = Found<Role, Label> {}, states = List<State<Role, Label>>()
+  _ = found.state_at(flow, role, [start], none)
   while states.size < found.next_edges.size {
+    id = states.size
     var state: State<Role, Label> = Map()
-    for event, edges in view.by_event(flow, role, found.next_edges.key_at(states.size)) {
-      state[event] = found.state_at(flow, role, targets(flow, edges))
+    for event, edges in view.by_event(flow, role, found.next_edges.key_at(id)) {
+      state[event] = found.state_at(flow, role, targets(flow, edges), Arrival { from: id, event })
     }
 
     states.push(state)
@@ -24,29 +28,52 @@ pub fn machine_for<Role: Name, Label: Name>(
   machine.from_states(role, states)
 }
 
+data Arrival<Role, Label> { from: StateId, event: Event<Role, Label> }
+
 // The states that have been found so far.
-type Found {
+type Found<Role: Name, Label: Name> {
   // For each state, in order, the edges that could be the role's next event.
   next_edges: Set<List<EdgeId>> = Set(),
+
+  // How each state was first reached. The first has no arrival.
+  arrivals: List<Arrival<Role, Label>?> = [],
 
   // Saves looking from the same nodes twice.
   by_seeds: Map<List<NodeId>, StateId> = Map(),
 }
 
 // Returns the state that the role is in when its last event led to one of the seeds.
-fn Found.state_at<Role: Name, Label: Name>(
+fn Found.state_at(
   edit self,
   flow: Flow<Role, Label>,
   role: Role,
   seeds: [NodeId],
+  take arrival: Arrival<Role, Label>?,
 ) -> StateId {
   if @by_seeds.get(seeds) is some(state) { return state }
 
+  // A view is checked even if its state is known, since it may have other nodes than the first had.
   seen = view.look(flow, role, seeds)
+  if conflict.find(flow, role, seen) is some(futures) {
+    fail unseen_choice.explain(flow, role, @history(arrival), futures)
+  }
+
   state = @next_edges.position(seen.visible) else @next_edges.size
-  @next_edges.add(seen.visible)
+  if @next_edges.add(seen.visible) { @arrivals.push(arrival) }
   @by_seeds[seeds] = state
   state
+}
+
+// Returns the role's events from the start up to an arrival.
+fn Found.history(self, take arrival: Arrival<Role, Label>?) -> List<Event<Role, Label>> {
+  var events = List<Event<Role, Label>>(), last = arrival
+  while last is some(step) {
+    events.push(step.event)
+    last = @arrivals[step.from]
+  }
+
+  events.reverse()
+  events
 }
 
 fn targets<Role, Label>(flow: Flow<Role, Label>, edges: [EdgeId]) -> List<NodeId> {

@@ -15,27 +15,25 @@ pub fn event_of<Role: Name, Label: Name>(
 }
 
 pub data View {
-  // The nodes that the conversation may be at.
-  nodes: Set<NodeId>,
+  // The nodes that the conversation may be at. Each lists those that lead to it by a hidden
+  // message.
+  nodes: Map<NodeId, List<NodeId>>,
 
-  // The exits of those nodes that the role doesn't see.
-  hidden: List<EdgeId>,
-
-  // The exits that it does see, in increasing order. One of them is the role's next event.
+  // The exits of those nodes that the role sees, in increasing order. One is the role's next event.
   visible: List<EdgeId>,
 }
 
 // Returns the role's view when its last event led to one of the seeds.
 pub fn look<Role: Name, Label: Name>(flow: Flow<Role, Label>, role: Role, seeds: [NodeId]) -> View {
-  var view = View { nodes: Set.of(seeds), hidden: [], visible: [] }, done = 0
+  var view = View { nodes: Map(), visible: [] }, done = 0
+  for seed in seeds { view.nodes[seed] = [] }
   while done < view.nodes.size {
     for exit in flow.nodes[view.nodes.key_at(done)].exits {
       edge = flow.edges[exit]
       if edge.message.involves(role) {
         view.visible.push(exit)
       } else {
-        view.hidden.push(exit)
-        view.nodes.add(edge.target)
+        view.nodes.get_or_insert(edge.target, []).push(edge.source)
       }
     }
 
@@ -44,6 +42,25 @@ pub fn look<Role: Name, Label: Name>(flow: Flow<Role, Label>, role: Role, seeds:
 
   view.visible.sort()
   view
+}
+
+// Returns a node in view from which no hidden messages lead to any of the goals, if there is one.
+pub fn View.node_cut_off_from<Role, Label>(
+  self,
+  flow: Flow<Role, Label>,
+  goals: [EdgeId],
+) -> NodeId? {
+  var leading = Set.of(goals.map(goal => flow.edges[goal].source)), done = 0
+  while done < leading.size {
+    leading.extend(@nodes[leading.key_at(done)])
+    done += 1
+  }
+
+  for node, _ in @nodes {
+    if not leading.has(node) { return node }
+  }
+
+  none
 }
 
 // Groups edges that the role sees by what they are to it.

@@ -1,0 +1,66 @@
+// The rules that decide whether a role knows enough to act.
+//
+// They follow the send and receive conditions of Li, Stutz, Wies and Zufferey, "Complete Multiparty
+// Session Type Projection with Automata" (CAV 2023), and are stricter: a role must also know when
+// it's finished, and must be able to take whatever comes from a peer that it's waiting for.
+import ./description { Name }
+import ./flow { EdgeId, Flow, NodeId }
+import ./view { View }
+
+// What may lie ahead of a role: an edge that's its next event, or a node after which it has none.
+pub type Future = event_at(EdgeId) | finished_at(NodeId)
+
+// Two futures that are both possible, where what's right for one is wrong for the other.
+pub type Conflict = (Future, Future)
+
+pub fn find<Role: Name, Label: Name>(flow: Flow<Role, Label>, role: Role, seen: View) -> Conflict? {
+  if seen.visible.is_empty() { return none }
+
+  doubt_about_finishing(flow, seen)
+    else doubt_about_turn(flow, role, seen)
+    else doubt_about_send(flow, role, seen)
+    else doubt_about_sender(flow, seen)
+}
+
+// A role with something left to do must be needed wherever the conversation is. Otherwise it might
+// wait forever, or send what nobody reads.
+fn doubt_about_finishing<Role, Label>(flow: Flow<Role, Label>, seen: View) -> Conflict? {
+  node = try seen.node_cut_off_from(flow, seen.visible)
+  (:event_at(seen.visible[0]), :finished_at(node))
+}
+
+// A role must know whether to send or to wait.
+fn doubt_about_turn<Role: Name, Label>(
+  flow: Flow<Role, Label>,
+  role: Role,
+  seen: View,
+) -> Conflict? {
+  send = try seen.visible.first_where(edge => flow.edges[edge].message.from == role)
+  receive = try seen.visible.first_where(edge => flow.edges[edge].message.to == role)
+  (:event_at(send), :event_at(receive))
+}
+
+// Whatever a role may send must be right wherever the conversation is.
+fn doubt_about_send<Role: Name, Label: Name>(
+  flow: Flow<Role, Label>,
+  role: Role,
+  seen: View,
+) -> Conflict? {
+  for event, edges in view.by_event(flow, role, seen.visible) {
+    if event is :send(_, _) and seen.node_cut_off_from(flow, edges) is some(node) {
+      instead = view.look(flow, role, [node]).visible.first() else panic("the role is needed there")
+      return (:event_at(edges[0]), :event_at(instead))
+    }
+  }
+
+  none
+}
+
+// Messages from different peers can overtake one another, so a role must know whom to wait for.
+fn doubt_about_sender<Role: Name, Label>(flow: Flow<Role, Label>, seen: View) -> Conflict? {
+  first = seen.visible[0]
+  other = try seen.visible.first_where(
+    edge => flow.edges[edge].message.from != flow.edges[first].message.from
+  )
+  (:event_at(first), :event_at(other))
+}
