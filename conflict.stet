@@ -5,6 +5,7 @@
 // it's finished, and must be able to take whatever comes from a peer that it's waiting for.
 import ./description { Name }
 import ./flow { EdgeId, Flow, NodeId }
+import ./overtaking
 import ./view { View }
 
 // What may lie ahead of a role: an edge that's its next event, or a node after which it has none.
@@ -13,13 +14,23 @@ pub type Future = event_at(EdgeId) | finished_at(NodeId)
 // Two futures that are both possible, where what's right for one is wrong for the other.
 pub type Conflict = (Future, Future)
 
-pub fn find<Role: Name, Label: Name>(flow: Flow<Role, Label>, role: Role, seen: View) -> Conflict? {
-  if seen.visible.is_empty() { return none }
+// Looks for a conflict among the edges that could be a role's next event.
+pub fn among<Role: Name, Label: Name>(
+  flow: Flow<Role, Label>,
+  role: Role,
+  next_edges: [EdgeId],
+) -> Conflict? {
+  doubt_about_turn(flow, role, next_edges) else doubt_about_sender(flow, next_edges)
+}
 
-  doubt_about_finishing(flow, seen)
-    else doubt_about_turn(flow, role, seen)
-    else doubt_about_send(flow, role, seen)
-    else doubt_about_sender(flow, seen)
+// Looks for a conflict between those edges and a node that the conversation may be at.
+pub fn within_view<Role: Name, Label: Name>(
+  flow: Flow<Role, Label>,
+  role: Role,
+  seen: View,
+) -> Conflict? {
+  if seen.visible.is_empty() { return none }
+  doubt_about_finishing(flow, seen) else doubt_about_send(flow, role, seen)
 }
 
 // A role with something left to do must be needed wherever the conversation is. Otherwise it might
@@ -33,10 +44,10 @@ fn doubt_about_finishing<Role, Label>(flow: Flow<Role, Label>, seen: View) -> Co
 fn doubt_about_turn<Role: Name, Label>(
   flow: Flow<Role, Label>,
   role: Role,
-  seen: View,
+  next_edges: [EdgeId],
 ) -> Conflict? {
-  send = try seen.visible.first_where(edge => flow.edges[edge].message.from == role)
-  receive = try seen.visible.first_where(edge => flow.edges[edge].message.to == role)
+  send = try next_edges.first_where(edge => flow.edges[edge].message.from == role)
+  receive = try next_edges.first_where(edge => flow.edges[edge].message.to == role)
   (:event_at(send), :event_at(receive))
 }
 
@@ -56,11 +67,22 @@ fn doubt_about_send<Role: Name, Label: Name>(
   none
 }
 
-// Messages from different peers can overtake one another, so a role must know whom to wait for.
-fn doubt_about_sender<Role: Name, Label>(flow: Flow<Role, Label>, seen: View) -> Conflict? {
-  first = seen.visible[0]
-  other = try seen.visible.first_where(
-    edge => flow.edges[edge].message.from != flow.edges[first].message.from
-  )
-  (:event_at(first), :event_at(other))
+// A role may wait for several peers only if the first to reach it is sure to be the right one.
+fn doubt_about_sender<Role: Name, Label>(
+  flow: Flow<Role, Label>,
+  next_edges: [EdgeId],
+) -> Conflict? {
+  senders = Set.of(next_edges.map(edge => flow.edges[edge].message.from))
+  if senders.size < 2 { return none }
+
+  for awaited in next_edges {
+    var rivals = copy senders
+    rivals.swap_remove(flow.edges[awaited].message.from)
+    rival = overtaking.find_rival(flow, awaited, rivals) else continue
+    mistaken = next_edges.first_where(edge => flow.edges[edge].message.from == rival)
+      else panic("a rival is one of the senders")
+    return (:event_at(awaited), :event_at(mistaken))
+  }
+
+  none
 }

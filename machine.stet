@@ -76,6 +76,17 @@ pub fn start_monitor<Role: Name, Label: Name>(
 // one, or all receives.
 pub fn Monitor.expected(self) -> List<Event<Role, Label>> { @machine.states[@state].keys() }
 
+// Returns the peers to read from now, if it's the role's turn to receive. Leave anyone else's
+// messages queued: they may have arrived early.
+pub fn Monitor.waiting_for(self) -> List<Role> {
+  var peers = Set<Role>()
+  for event, _ in @machine.states[@state] {
+    if event is :receive(peer, _) { peers.add(peer) }
+  }
+
+  peers.into_list()
+}
+
 // Whether the role's part is over. Others may still have more to do.
 pub fn Monitor.is_finished(self) -> Bool {
   claim result == @expected().is_empty()

@@ -28,8 +28,9 @@ test "a monitor follows its machine to the end" {
   var monitor = start_monitor(Frozen.of(buyer()))
   monitor.send(:seller, :offer)
   monitor.receive(:seller, :decline)
+  expect monitor.waiting_for().is_empty()
   monitor.send(:seller, :offer)
-  expect not monitor.is_finished()
+  expect monitor.waiting_for() == [:seller] and not monitor.is_finished()
   monitor.receive(:seller, :accept)
   expect monitor.is_finished()
   expect refusal(edit monitor, :send(:seller, :offer))

@@ -52,13 +52,17 @@ fn Found.state_at(
 ) -> StateId {
   if @by_seeds.get(seeds) is some(state) { return state }
 
-  // A view is checked even if its state is known, since it may have other nodes than the first had.
   seen = view.look(flow, role, seeds)
-  if conflict.find(flow, role, seen) is some(futures) {
+  known = @next_edges.position(seen.visible)
+
+  // A view is checked even if its state is known, since its nodes may not be the first view's.
+  var doubt = conflict.within_view(flow, role, seen)
+  if doubt is none and known is none { doubt = conflict.among(flow, role, seen.visible) }
+  if doubt is some(futures) {
     fail unseen_choice.explain(flow, role, @history(arrival), futures)
   }
 
-  state = @next_edges.position(seen.visible) else @next_edges.size
+  state = known else @next_edges.size
   if @next_edges.add(seen.visible) { @arrivals.push(arrival) }
   @by_seeds[seeds] = state
   state

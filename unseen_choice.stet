@@ -33,7 +33,9 @@ pub data Alternative<Role, Label> {
 
 UnseenChoice<Role: Shown, Label: Shown> is Shown {
   fn text(self) -> Text {
-    "{@role} can't tell which branch {@chooser} chose at {@place}: {@first}, but {@second}"
+    is_race = @first.next is some(:receive(_, _)) and @second.next is some(:receive(_, _))
+    why = if is_race { ", and a later message may arrive first" } else { "" }
+    "{@role} can't tell which branch {@chooser} chose at {@place}: {@first}, but {@second}{why}"
   }
 }
 

@@ -29,11 +29,14 @@ fn Network.moves(self) -> List<Move> {
   var moves = List<Move>()
   for role, monitor in @monitors {
     for event in monitor.expected() {
-      match event {
-        :send(to, _) => if @queue(role, to).size < queue_capacity { moves.push((role, event)) }
-        :receive(from, _) => if @queue(from, role).first() is some(message) {
-          _ = moves.push_unique((role, :receive(from, message.label)))
-        }
+      if event is :send(to, _) and @queue(role, to).size < queue_capacity {
+        moves.push((role, event))
+      }
+    }
+
+    for from in monitor.waiting_for() {
+      if @queue(from, role).first() is some(message) {
+        moves.push((role, :receive(from, message.label)))
       }
     }
   }

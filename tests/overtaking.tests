@@ -1,0 +1,66 @@
+// Descriptions in which a role learns of a choice from whichever peer it hears from.
+import conversation
+import ./shop { Steps, branch }
+
+// The bank hears from the seller if the buyer accepts, and from the courier if the buyer declines.
+// `later` is what follows the seller's message.
+fn two_informants(take later: Steps) -> Steps {
+  [
+    :choice(:buyer, [
+      branch(
+        :seller,
+        :accept,
+        [:message(:seller, :courier, :ship), :message(:seller, :bank, :charge)] + later,
+      ),
+      branch(:seller, :decline, [
+        :message(:seller, :courier, :cancel),
+        :message(:courier, :bank, :cancel),
+      ]),
+    ]),
+  ]
+}
+
+fn verdict(steps: Steps) -> Text {
+  _ = conversation.project(steps) catch e { return "{e}" }
+  "accepted"
+}
+
+const race = "bank can't tell which branch buyer chose at [0]: "
+  + "after (buyer -> seller: accept) it may have to receive charge from seller, "
+  + "but after (buyer -> seller: decline) it may have to receive cancel from courier, "
+  + "and a later message may arrive first"
+
+test "a role may wait for either of two peers" {
+  expect conversation.project(two_informants([])).monitor(:bank).waiting_for()
+    == [:seller, :courier]
+}
+
+test "but not if the wrong one's later message could overtake, whatever its label" {
+  expect verdict(two_informants([:message(:courier, :bank, each(:cancel, :paid))])) == race
+}
+
+test "a later message can't overtake if it has to wait for the role, even indirectly" {
+  late: Steps = [:message(:courier, :bank, :cancel)]
+  expect verdict(two_informants([:message(:bank, :courier, :paid)] + late)) == "accepted"
+
+  relayed: Steps = [:message(:bank, :seller, :paid), :message(:seller, :courier, :paid)]
+  expect verdict(two_informants(relayed + late)) == "accepted"
+  expect verdict(two_informants(relayed.reversed() + late)) == race
+}
+
+test "it has to wait in every branch that leads to it" {
+  waits =
+    branch(:courier, :paid, [:message(:seller, :bank, :paid), :message(:bank, :seller, :paid)])
+  runs_ahead = branch(:courier, :order, [:message(:seller, :bank, :order)])
+  late: Steps = [:message(:seller, :courier, :quote), :message(:courier, :bank, :cancel)]
+  expect verdict(two_informants([:choice(:seller, [waits])] + late)) == "accepted"
+  expect verdict(two_informants([:choice(:seller, [waits, runs_ahead])] + late)) == race
+}
+
+test "a message from a loop's next round can overtake too" {
+  expect verdict([:loop("again", two_informants([]) + [:repeat("again")])])
+    == race.replace("[0]", "[0, 0]")
+
+  answered: Steps = [:message(:bank, :buyer, :paid), :repeat("again")]
+  expect verdict([:loop("again", two_informants([]) + answered)]) == "accepted"
+}
