@@ -51,7 +51,10 @@ test "a later message can't overtake if it has to wait for the role, even indire
 test "it has to wait in every branch that leads to it" {
   waits =
     branch(:courier, :paid, [:message(:seller, :bank, :paid), :message(:bank, :seller, :paid)])
-  runs_ahead = branch(:courier, :order, [:message(:seller, :bank, :order)])
+
+  // The search may come to the join by either branch first.
+  orders: Steps = List.filled(each(1, 6), :message(:seller, :bank, :order))
+  runs_ahead = branch(:courier, :order, orders)
   late: Steps = [:message(:seller, :courier, :quote), :message(:courier, :bank, :cancel)]
   expect verdict(two_informants([:choice(:seller, [waits])] + late)) == "accepted"
   expect verdict(two_informants([:choice(:seller, [waits, runs_ahead])] + late)) == race
