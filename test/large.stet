@@ -1,0 +1,77 @@
+// Projects descriptions that are far larger than anyone would write by hand, and prints the times.
+import conversation { Branch, Step }
+
+type Steps = List<Step<Int, Int>>
+
+// Messages that go back and forth between two roles.
+fn long(count: Size) -> Steps { List.filled_by(count, n => :message(n % 2, 1 - n % 2, n)) }
+
+// A part that's handed around a ring of robots, forever.
+fn ring(roles: Size) -> Steps {
+  handovers: Steps = List.filled_by(roles, role => :message(role, (role + 1) % roles, 0))
+  [:loop("ring", handovers + [:repeat("ring")])]
+}
+
+// A menu of requests, each of which is passed on to a third role.
+fn wide(count: Size) -> Steps {
+  requests = List.filled_by(count, label => Branch<Int, Int> {
+    to: 1,
+    label,
+    steps: [:message(1, 2, label), :repeat("menu")],
+  })
+
+  [:loop("menu", [:choice(0, requests)])]
+}
+
+// Choices in a row, which allow 2^count runs. A third role only hears that they're over.
+fn forks(count: Size) -> Steps {
+  fork: Step<Int, Int> = :choice(0, [Branch { to: 1, label: 0 }, Branch { to: 1, label: 1 }])
+  List.filled(count, fork) + [:message(1, 2, 0)]
+}
+
+// Each choice is inside a branch of the one before.
+fn deep(levels: Size) -> Steps {
+  var steps: Steps = []
+  for _ in 0..levels {
+    steps = [:choice(0, [Branch { to: 1, label: 0, steps }, Branch { to: 1, label: 1 }])]
+  }
+
+  steps
+}
+
+// Role 0 hands each job to a worker, and role 1 takes the result from whichever that was.
+fn farm(workers: Size) -> Steps {
+  jobs = List.filled_by(workers, n => Branch<Int, Int> {
+    to: n + 2,
+    label: 0,
+    steps: [:message(n + 2, 1, 0)],
+  })
+
+  [:loop("job", [:choice(0, jobs), :message(1, 0, 0), :repeat("job")])]
+}
+
+// Role 2 can't tell which 0 began the last stretch, so it has to remember that many labels.
+fn guessing(stretch: Size) -> Steps {
+  relays = [0, 1].map(label => Branch<Int, Int> { to: 1, label, steps: [:message(1, 2, label)] })
+  last: Steps =
+    [:message(1, 2, 0)] + List.filled(stretch, Step.choice(0, relays)) + [:message(1, 2, 2)]
+  again = relays.map(relay => Branch { ..relay, steps: relay.steps + [:repeat("guess")] })
+  [:loop("guess", [:choice(0, again + [Branch { to: 1, label: 2, steps: last }])])]
+}
+
+fn check(name: Str, steps: Steps, role: Int, states: Size) {
+  began = Clock.monotonic()
+  found = conversation.project(steps).machine(role).states.size
+  Console.print("{name}: {Clock.monotonic() - began}")
+  if found != states { panic("{name} has {found} states, not {states}") }
+}
+
+fn main() {
+  check("100,000 messages", long(100_000), role: 0, states: 100_001)
+  check("1,000 roles", ring(1_000), role: 0, states: 2)
+  check("1,000 branches", wide(1_000), role: 2, states: 1)
+  check("10,000 choices in a row", forks(10_000), role: 2, states: 2)
+  check("1,000 nested choices", deep(1_000), role: 1, states: 1_001)
+  check("300 workers", farm(300), role: 1, states: 2)
+  check("a machine that has to be huge", guessing(14), role: 2, states: (1 << 15) + 1)
+}
