@@ -25,11 +25,21 @@ pub type Machine<Role: Name, Label: Name> {
   pub readonly role: Role,
   pub readonly states: List<State<Role, Label>>,
 }
+  claim is_closed(@states)
+
+// There's a state to start in, and every transition leads to a state.
+pub spec fn is_closed<Role: Name, Label: Name>(states: [State<Role, Label>]) -> Bool {
+  states.size > 0 and every state in states {
+    every _, next in state { next < states.size }
+  }
+}
 
 pub fn from_states<Role: Name, Label: Name>(
   take role: Role,
   take states: List<State<Role, Label>>,
 ) -> Machine<Role, Label> {
+  proved require is_closed(states)
+
   Machine { role, states }
 }
 
@@ -51,6 +61,7 @@ pub type Monitor<Role: Name, Label: Name> {
   machine: Frozen<Machine<Role, Label>>,
   pub readonly state: StateId,
 }
+  claim @state < @machine.states.size
 
 // A monitor's refusal. If the role had finished, `expected` is empty.
 pub data Unexpected<Role, Label> {
@@ -69,22 +80,45 @@ Unexpected<Role: Shown, Label: Shown> is Shown {
 pub fn start_monitor<Role: Name, Label: Name>(
   take machine: Frozen<Machine<Role, Label>>,
 ) -> Monitor<Role, Label> {
+  claim result.state == 0 and identical(result.machine, machine)
+
   Monitor { machine, state: 0 }
 }
 
 // Returns the events that would be accepted now. They're either all sends, of which the role picks
 // one, or all receives.
-pub fn Monitor.expected(self) -> List<Event<Role, Label>> { @machine.states[@state].keys() }
+pub fn Monitor.expected(self) -> List<Event<Role, Label>> {
+  claim never panics
+
+  @machine.states[@state].keys()
+}
 
 // Returns the peers to read from now, if it's the role's turn to receive. Leave anyone else's
 // messages queued: they may have arrived early.
 pub fn Monitor.waiting_for(self) -> List<Role> {
+  claim every event in @expected() {
+    if event is :receive(peer, _) { result.has(peer) }
+  }
+
+  claim every peer in result {
+    any event in @expected() { event is :receive(from, _) and from == peer }
+  }
+
   var peers = Set<Role>()
-  for event, _ in @machine.states[@state] {
+  events = @expected()
+  for done, event in events {
+    invariant every earlier in events[..done] {
+      if earlier is :receive(peer, _) { peers.has(peer) }
+    }
+
+    invariant every peer in peers {
+      any other in events { other is :receive(from, _) and from == peer }
+    }
+
     if event is :receive(peer, _) { peers.add(peer) }
   }
 
-  peers.into_list()
+  peers.keys()
 }
 
 // Whether the role's part is over. Others may still have more to do.
@@ -96,8 +130,10 @@ pub fn Monitor.is_finished(self) -> Bool {
 
 // Accepts an event and moves on, or refuses it and stays as it was.
 pub fn Monitor.step(edit self, event: Event<Role, Label>) fails Unexpected<Role, Label> {
+  claim never panics
   claim succeeds == (old self).expected().has(event)
-  claim if fails { identical(self, old self) }
+  claim if succeeds { @has_followed(old self, event) }
+  claim if fails refusal { @has_refused(old self, event, refusal) }
 
   next = @machine.states[@state].get(event)
     else fail Unexpected { role: @machine.role, event, expected: @expected() }
@@ -107,10 +143,42 @@ pub fn Monitor.step(edit self, event: Event<Role, Label>) fails Unexpected<Role,
 
 // Call this before you send a message, so that a wrong one never leaves.
 pub fn Monitor.send(edit self, to: Role, label: Label) fails Unexpected<Role, Label> {
+  claim never panics
+  claim succeeds == (old self).expected().has(:send(to, label))
+  claim if succeeds { @has_followed(old self, :send(to, label)) }
+  claim if fails refusal { @has_refused(old self, :send(to, label), refusal) }
+
   @step(:send(to, label))
 }
 
 // Call this when you read a message, before you act on it.
 pub fn Monitor.receive(edit self, from: Role, label: Label) fails Unexpected<Role, Label> {
+  claim never panics
+  claim succeeds == (old self).expected().has(:receive(from, label))
+  claim if succeeds { @has_followed(old self, :receive(from, label)) }
+  claim if fails refusal { @has_refused(old self, :receive(from, label), refusal) }
+
   @step(:receive(from, label))
+}
+
+// The monitor has taken its machine's transition for the event.
+pub spec fn Monitor.has_followed(
+  self,
+  before: Monitor<Role, Label>,
+  event: Event<Role, Label>,
+) -> Bool {
+  identical(@machine, before.machine) and @machine.states[before.state].get(event) == @state
+}
+
+// The monitor is as it was, and its refusal says what it expected.
+pub spec fn Monitor.has_refused(
+  self,
+  before: Monitor<Role, Label>,
+  event: Event<Role, Label>,
+  refusal: Unexpected<Role, Label>,
+) -> Bool {
+  identical(self, before)
+    and refusal.role == @machine.role
+    and refusal.event == event
+    and refusal.expected == @machine.states[@state].keys()
 }

@@ -16,9 +16,21 @@ pub fn machine_for<Role: Name, Label: Name>(
   var found = Found<Role, Label> {}, states = List<State<Role, Label>>()
   _ = found.state_at(flow, role, [start], none)
   while states.size < found.next_edges.size {
+    invariant 0 < found.next_edges.size and states.size <= found.next_edges.size
+    invariant every state in states {
+      every _, next in state { next < found.next_edges.size }
+    }
+
     id = states.size
     var state: State<Role, Label> = Map()
     for event, edges in view.by_event(flow, role, found.next_edges.key_at(id)) {
+      invariant id < found.next_edges.size
+      invariant every other in states {
+        every _, next in other { next < found.next_edges.size }
+      }
+
+      invariant every _, next in state { next < found.next_edges.size }
+
       state[event] = found.state_at(flow, role, targets(flow, edges), Arrival { from: id, event })
     }
 
@@ -41,6 +53,7 @@ type Found<Role: Name, Label: Name> {
   // Saves looking from the same nodes twice.
   by_seeds: Map<List<NodeId>, StateId> = Map(),
 }
+  claim every _, state in @by_seeds { state < @next_edges.size }
 
 // Returns the state that the role is in when its last event led to one of the seeds.
 fn Found.state_at(
@@ -50,6 +63,9 @@ fn Found.state_at(
   seeds: [NodeId],
   take arrival: Arrival<Role, Label>?,
 ) -> StateId {
+  claim @next_edges.size >= old @next_edges.size
+  claim if succeeds { result < @next_edges.size }
+
   if @by_seeds.get(seeds) is some(state) { return state }
 
   seen = view.look(flow, role, seeds)
