@@ -1,8 +1,10 @@
 // Derives a role's machine from the conversation's graph, by the subset construction: a state
 // stands for all the edges that could be the role's next event. Branches therefore merge for as
 // long as they look the same to the role.
+part proofs/projection
+
 import ./conflict
-import ./description { Name }
+import ./description { Message, Name }
 import ./flow { EdgeId, Flow, NodeId, start }
 import ./machine { Event, Machine, State, StateId }
 import ./unseen_choice
@@ -13,31 +15,48 @@ pub fn machine_for<Role: Name, Label: Name>(
   flow: Flow<Role, Label>,
   role: Role,
 ) -> Machine<Role, Label> {
+  // The machine accepts the role's part of every run, however long.
+  claim if succeeds {
+    result.role == role and every run: List<EdgeId> {
+      if flow.allows(start, run) { accepts(flow, role, result.states, 0, run) }
+    }
+  }
+
   var found = Found<Role, Label> {}, states = List<State<Role, Label>>()
   _ = found.state_at(flow, role, [start], none)
   while states.size < found.next_edges.size {
-    invariant 0 < found.next_edges.size and states.size <= found.next_edges.size
-    invariant every state in states {
-      every _, next in state { next < found.next_edges.size }
-    }
+    invariant found.is_sound(flow, role) and states.size <= found.next_edges.size
+    invariant found.tracks(flow, role, 0, start)
+    invariant every id, state in states { found.is_complete(flow, role, id, state) }
 
-    id = states.size
-    var state: State<Role, Label> = Map()
-    for event, edges in view.by_event(flow, role, found.next_edges.key_at(id)) {
-      invariant id < found.next_edges.size
-      invariant every other in states {
-        every _, next in other { next < found.next_edges.size }
-      }
+    states.push(found.transitions(flow, role, states.size))
+  }
 
-      invariant every _, next in state { next < found.next_edges.size }
-
-      state[event] = found.state_at(flow, role, targets(flow, edges), Arrival { from: id, event })
-    }
-
-    states.push(state)
+  prove every run: List<EdgeId> {
+    if flow.allows(start, run) { accepts(flow, role, states, 0, run) }
+  } by {
+    run_is_accepted(flow, role, found, states, 0, start, run)
   }
 
   machine.from_states(role, states)
+}
+
+// Whether a machine that's in the given state has a transition for each of the role's events in a
+// run.
+pub spec fn accepts<Role: Name, Label: Name>(
+  flow: Flow<Role, Label>,
+  role: Role,
+  states: [State<Role, Label>],
+  state: StateId,
+  run: [EdgeId],
+) -> Bool {
+  first = run.first() else return true
+  if first >= flow.edges.size or state >= states.size { return false }
+  Message { from, to, label } = flow.edges[first].message
+  if from != role and to != role { return accepts(flow, role, states, state, run[1..]) }
+
+  event: Event<Role, Label> = if from == role { :send(to, label) } else { :receive(from, label) }
+  states[state].get(event) is some(next) and accepts(flow, role, states, next, run[1..])
 }
 
 data Arrival<Role, Label> { from: StateId, event: Event<Role, Label> }
@@ -53,7 +72,34 @@ type Found<Role: Name, Label: Name> {
   // Saves looking from the same nodes twice.
   by_seeds: Map<List<NodeId>, StateId> = Map(),
 }
-  claim every _, state in @by_seeds { state < @next_edges.size }
+
+// Works out where each of a state's events leads, which may find more states.
+fn Found.transitions(
+  edit self,
+  flow: Flow<Role, Label>,
+  role: Role,
+  id: StateId,
+) -> State<Role, Label> {
+  proved require @is_sound(flow, role) and id < @next_edges.size
+  claim @is_sound(flow, role) and @extends(old self)
+  claim if succeeds { @is_complete(flow, role, id, result) }
+
+  var state: State<Role, Label> = Map()
+  groups = view.by_event(flow, role, @next_edges.key_at(id))
+  for event, edges in groups {
+    invariant @is_sound(flow, role) and @extends(old self)
+    invariant every _, next in state { next < @next_edges.size }
+    invariant every done, group in groups {
+      _rest.has(done)
+        or (state.get(done) is some(next)
+          and every edge in group { @tracks_target(flow, role, next, edge) })
+    }
+
+    state[event] = @state_at(flow, role, targets(flow, edges), Arrival { from: id, event })
+  }
+
+  state
+}
 
 // Returns the state that the role is in when its last event led to one of the seeds.
 fn Found.state_at(
@@ -63,8 +109,13 @@ fn Found.state_at(
   seeds: [NodeId],
   take arrival: Arrival<Role, Label>?,
 ) -> StateId {
-  claim @next_edges.size >= old @next_edges.size
-  claim if succeeds { result < @next_edges.size }
+  proved require @is_sound(flow, role)
+  claim @is_sound(flow, role) and @extends(old self)
+  claim if succeeds {
+    result < @next_edges.size and every seed in seeds { @tracks(flow, role, result, seed) }
+  }
+
+  claim if succeeds and old @next_edges.size == 0 { result == 0 }
 
   if @by_seeds.get(seeds) is some(state) { return state }
 
@@ -97,6 +148,10 @@ fn Found.history(self, take arrival: Arrival<Role, Label>?) -> List<Event<Role, 
 }
 
 fn targets<Role, Label>(flow: Flow<Role, Label>, edges: [EdgeId]) -> List<NodeId> {
+  claim every edge in edges {
+    edge < flow.edges.size and result.has(flow.edges[edge].target)
+  }
+
   var nodes = edges.map(edge => flow.edges[edge].target)
   nodes.sort()
   nodes.dedup()

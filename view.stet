@@ -1,5 +1,7 @@
 // What one role knows about where the conversation is. It sees only the messages that it sends or
 // receives, so any number of others may have gone by since its last one.
+part proofs/view
+
 import ./description { Message, Name }
 import ./flow { EdgeId, Flow, NodeId }
 import ./machine { Event }
@@ -25,10 +27,27 @@ pub data View {
 
 // Returns the role's view when its last event led to one of the seeds.
 pub fn look<Role: Name, Label: Name>(flow: Flow<Role, Label>, role: Role, seeds: [NodeId]) -> View {
+  claim every seed in seeds { covers(flow, role, result.visible, seed) }
+
   var view = View { nodes: Map(), visible: [] }, done = 0
-  for seed in seeds { view.nodes[seed] = [] }
+  for at, seed in seeds {
+    invariant every earlier in seeds[..at] { view.nodes.has(earlier) }
+
+    view.nodes[seed] = []
+  }
+
   while done < view.nodes.size {
-    for exit in flow.nodes[view.nodes.key_at(done)].exits {
+    invariant 0 <= done <= view.nodes.size
+    invariant every seed in seeds { view.nodes.has(seed) }
+    invariant every i in 0..done { view.has_exits_of(flow, role, view.nodes.key_at(i)) }
+
+    node = view.nodes.key_at(done)
+    for at, exit in flow.nodes[node].exits {
+      invariant done < view.nodes.size and view.nodes.key_at(done) == node
+      invariant every seed in seeds { view.nodes.has(seed) }
+      invariant every i in 0..done { view.has_exits_of(flow, role, view.nodes.key_at(i)) }
+      invariant every i in 0..at { view.has_edge(flow, role, flow.nodes[node].exits[i]) }
+
       edge = flow.edges[exit]
       if edge.message.involves(role) {
         view.visible.push(exit)
@@ -40,7 +59,13 @@ pub fn look<Role: Name, Label: Name>(flow: Flow<Role, Label>, role: Role, seeds:
     done += 1
   }
 
+  prove every node, _ in view.nodes { view.has_exits_of(flow, role, node) }
   view.visible.sort()
+  prove view.is_closed(flow, role)
+  prove every seed in seeds { covers(flow, role, view.visible, seed) } by {
+    closed_view_covers(flow, role, view, seed)
+  }
+
   view
 }
 
@@ -69,11 +94,56 @@ pub fn by_event<Role: Name, Label: Name>(
   role: Role,
   visible: [EdgeId],
 ) -> Map<Event<Role, Label>, List<EdgeId>> {
+  claim every edge in visible { is_grouped(flow, role, result, edge) }
+
   var groups = Map<Event<Role, Label>, List<EdgeId>>()
-  for edge in visible {
+  for at, edge in visible {
+    invariant every earlier in visible[..at] { is_grouped(flow, role, groups, earlier) }
+
     event = event_of(role, flow.edges[edge].message) else panic("the role sees a visible edge")
     groups.get_or_insert(event, []).push(edge)
   }
 
   groups
+}
+
+// The edge is listed under the event that it is to the role.
+pub spec fn is_grouped<Role: Name, Label: Name>(
+  flow: Flow<Role, Label>,
+  role: Role,
+  groups: Map<Event<Role, Label>, List<EdgeId>>,
+  edge: EdgeId,
+) -> Bool {
+  edge < flow.edges.size
+    and event_of(role, flow.edges[edge].message) is some(event)
+    and groups.get(event) is some(group)
+    and group.has(edge)
+}
+
+// However the conversation goes on from the node, the first edge that the role sees is listed.
+pub spec fn covers<Role: Name, Label: Name>(
+  flow: Flow<Role, Label>,
+  role: Role,
+  listed: [EdgeId],
+  node: NodeId,
+) -> Bool {
+  every run: List<EdgeId> {
+    if flow.allows(node, run) { foresees(flow, role, listed, run) }
+  }
+}
+
+// If the role sees any of the run, the first edge that it sees is listed.
+pub spec fn foresees<Role: Name, Label: Name>(
+  flow: Flow<Role, Label>,
+  role: Role,
+  listed: [EdgeId],
+  run: [EdgeId],
+) -> Bool {
+  first = run.first() else return true
+  first < flow.edges.size
+    and if flow.edges[first].message.involves(role) {
+      listed.has(first)
+    } else {
+      foresees(flow, role, listed, run[1..])
+    }
 }
