@@ -105,16 +105,7 @@ pub fn Monitor.waiting_for(self) -> List<Role> {
   }
 
   var peers = Set<Role>()
-  events = @expected()
-  for done, event in events {
-    invariant every earlier in events[..done] {
-      if earlier is :receive(peer, _) { peers.has(peer) }
-    }
-
-    invariant every peer in peers {
-      any other in events { other is :receive(from, _) and from == peer }
-    }
-
+  for event in @expected() {
     if event is :receive(peer, _) { peers.add(peer) }
   }
 

@@ -25,9 +25,9 @@ pub fn machine_for<Role: Name, Label: Name>(
   var found = Found<Role, Label> {}, states = List<State<Role, Label>>()
   _ = found.state_at(flow, role, [start], none)
   while states.size < found.next_edges.size {
-    invariant found.is_sound(flow, role) and states.size <= found.next_edges.size
+    // The first state tracks the start, and no state that's done lacks a transition.
     invariant found.tracks(flow, role, 0, start)
-    invariant every id, state in states { found.is_complete(flow, role, id, state) }
+      and every id, state in states { found.is_complete(flow, role, id, state) }
 
     states.push(found.transitions(flow, role, states.size))
   }
@@ -87,7 +87,6 @@ fn Found.transitions(
   var state: State<Role, Label> = Map()
   groups = view.by_event(flow, role, @next_edges.key_at(id))
   for event, edges in groups {
-    invariant @is_sound(flow, role) and @extends(old self)
     invariant every _, next in state { next < @next_edges.size }
     invariant every done, group in groups {
       _rest.has(done)

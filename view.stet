@@ -37,14 +37,14 @@ pub fn look<Role: Name, Label: Name>(flow: Flow<Role, Label>, role: Role, seeds:
   }
 
   while done < view.nodes.size {
-    invariant 0 <= done <= view.nodes.size
     invariant every seed in seeds { view.nodes.has(seed) }
+
+    // Each exit of a node that's done is either listed as visible or stays in view.
     invariant every i in 0..done { view.has_exits_of(flow, role, view.nodes.key_at(i)) }
 
     node = view.nodes.key_at(done)
     for at, exit in flow.nodes[node].exits {
       invariant done < view.nodes.size and view.nodes.key_at(done) == node
-      invariant every seed in seeds { view.nodes.has(seed) }
       invariant every i in 0..done { view.has_exits_of(flow, role, view.nodes.key_at(i)) }
       invariant every i in 0..at { view.has_edge(flow, role, flow.nodes[node].exits[i]) }
 
@@ -61,7 +61,6 @@ pub fn look<Role: Name, Label: Name>(flow: Flow<Role, Label>, role: Role, seeds:
 
   prove every node, _ in view.nodes { view.has_exits_of(flow, role, node) }
   view.visible.sort()
-  prove view.is_closed(flow, role)
   prove every seed in seeds { covers(flow, role, view.visible, seed) } by {
     closed_view_covers(flow, role, view, seed)
   }

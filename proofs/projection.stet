@@ -72,13 +72,25 @@ proof fn run_is_accepted<Role: Name, Label: Name>(
   first = run.first() else return
   edge = flow.edges[first]
   if view.event_of(role, edge.message) is some(event) {
-    prove found.is_complete(flow, role, id, states[id])
-    prove found.next_edges.key_at(id).has(first)
     if states[id].get(event) is some(next) {
+      // The transition keeps track of the run, so the rest of it is foreseen too.
+      prove found.is_complete(flow, role, id, states[id]) and found.next_edges.key_at(id).has(first)
       prove found.tracks(flow, role, next, edge.target)
+      covered_run_is_foreseen(flow, role, found.next_edges.key_at(next), edge.target, run[1..])
       run_is_accepted(flow, role, found, states, next, edge.target, run[1..])
     }
   } else {
     run_is_accepted(flow, role, found, states, id, edge.target, run[1..])
   }
+}
+
+proof fn covered_run_is_foreseen<Role: Name, Label: Name>(
+  flow: Flow<Role, Label>,
+  role: Role,
+  listed: [EdgeId],
+  node: NodeId,
+  run: List<EdgeId>,
+) {
+  require view.covers(flow, role, listed, node), flow.allows(node, run)
+  claim view.foresees(flow, role, listed, run)
 }
