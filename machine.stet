@@ -89,6 +89,7 @@ pub fn start_monitor<Role: Name, Label: Name>(
 // one, or all receives.
 pub fn Monitor.expected(self) -> List<Event<Role, Label>> {
   claim never panics
+  claim every event: Event<Role, Label> { result.has(event) == @machine.states[@state].has(event) }
 
   @machine.states[@state].keys()
 }

@@ -24,6 +24,10 @@ fn expect_every_run_accepted(allowed: Meaning, protocol: Protocol<Int, Int>) {
     ahead = allowed.messages_from(point)
     for role, monitor in before {
       expect monitor.is_finished() == events_of(role, ahead).is_empty()
+
+      // A role never has to decide between sending and waiting.
+      expect monitor.waiting_for().is_empty()
+        or monitor.expected().all(event => event is :receive(_, _))
     }
 
     for (message, next) in allowed.moves[point] {
