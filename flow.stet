@@ -13,7 +13,22 @@ pub const start: NodeId = 0
 
 // A message has one exit, a choice has one for each branch in order, and the end has none. All the
 // exits of a node have the same sender.
-pub data Node { exits: List<EdgeId>, place: Place }
+pub data Node { exits: List<EdgeId>, trail: Trail }
+
+// A Place, held from the inside out, so that the steps of a deeply nested description share what
+// their places have in common.
+pub type Trail = top | inside(Frozen<Trail>, Size)
+
+pub fn Trail.place(self) -> Place {
+  var place: Place = [], rest = self
+  while rest is :inside(outer, index) {
+    place.push(index)
+    rest = outer.value
+  }
+
+  place.reverse()
+  place
+}
 
 pub data Edge<Role, Label> { source: NodeId, message: Message<Role, Label>, target: NodeId }
 
@@ -54,12 +69,13 @@ type Builder<Role: Name, Label: Name> {
 
   // The enclosing loops, outermost first. Each starts at the first node that's added inside it.
   loops: List<(Text, NodeId)> = [],
-  place: Place = [],
+  trail: Trail = :top,
 }
 
 fn Builder.add_steps(edit self, steps: [Step<Role, Label>]) {
+  outer = Frozen.of(@trail)
   for index, step in steps {
-    @place.push(index)
+    @trail = :inside(outer, index)
     if @loose.is_empty() and not @flow.nodes.is_empty() { fail @malformed(:unreachable_step) }
 
     match step {
@@ -72,9 +88,9 @@ fn Builder.add_steps(edit self, steps: [Step<Role, Label>]) {
       }
       :repeat(name) => @add_repeat(name)
     }
-
-    _ = @place.pop()
   }
+
+  @trail = outer.value
 }
 
 fn Builder.add_choice(edit self, chooser: Role, branches: [Branch<Role, Label>]) {
@@ -82,16 +98,17 @@ fn Builder.add_choice(edit self, chooser: Role, branches: [Branch<Role, Label>])
 
   node = @add_node()
   var openings = Set<Message<Role, Label>>(), ends = List<EdgeId>()
+  outer = Frozen.of(@trail)
   for index, branch in branches {
-    @place.push(index)
+    @trail = :inside(outer, index)
     opening = Message { from: chooser, to: branch.to, label: branch.label }
     if not openings.add(opening) { fail @malformed(:duplicate_branch(opening)) }
     @add_edge(node, opening)
     @add_steps(branch.steps)
     ends.append(replace(edit @loose, []))
-    _ = @place.pop()
   }
 
+  @trail = outer.value
   @loose = ends
 }
 
@@ -104,7 +121,7 @@ fn Builder.add_repeat(edit self, name: Str) {
 
 fn Builder.add_node(edit self) -> NodeId {
   node = @flow.nodes.size
-  @flow.nodes.push(Node { exits: [], place: @place })
+  @flow.nodes.push(Node { exits: [], trail: @trail })
   @tie_loose_edges(node)
   node
 }
@@ -124,5 +141,5 @@ fn Builder.tie_loose_edges(edit self, target: NodeId) {
 }
 
 fn Builder.malformed(self, take flaw: Flaw<Role, Label>) -> Malformed<Role, Label> {
-  Malformed { place: @place, flaw }
+  Malformed { place: @trail.place(), flaw }
 }

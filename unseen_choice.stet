@@ -64,7 +64,7 @@ pub fn explain<Role: Name, Label: Name>(
   a = alternative(flow, role, one, fork, conflict.0)
   b = alternative(flow, role, other, fork, conflict.1)
   chooser = a.opening.from
-  place = flow.nodes[flow.edges[one[fork]].source].place
+  place = flow.nodes[flow.edges[one[fork]].source].trail.place()
   (first, second) = if a.branch < b.branch { (a, b) } else { (b, a) }
   UnseenChoice { role, chooser, place, first, second }
 }

@@ -71,7 +71,7 @@ fn main() {
   check("1,000 roles", ring(1_000), role: 0, states: 2)
   check("1,000 branches", wide(1_000), role: 2, states: 1)
   check("10,000 choices in a row", forks(10_000), role: 2, states: 2)
-  check("1,000 nested choices", deep(1_000), role: 1, states: 1_001)
+  check("10,000 nested choices", deep(10_000), role: 1, states: 10_001)
   check("300 workers", farm(300), role: 1, states: 2)
   check("a machine that has to be huge", guessing(14), role: 2, states: (1 << 15) + 1)
 }
