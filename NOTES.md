@@ -17,3 +17,15 @@
 5. A description in which a role would have to act on a choice that it wasn't told about is rejected,
    with that role and two branches that it really can't tell apart.
 6. A monitor that refuses an event stays as it was, and says exactly what it would have accepted.
+
+## Other rules
+- Only a description's first problem is reported. Malformed steps come first, and then each role's
+  unseen choices, in the order in which the roles are first mentioned.
+- Two branches may begin with the same label if they're addressed to different roles.
+- A loop needn't have a way out. A role that such a loop goes on without is finished.
+- An empty description is accepted, and has no roles.
+- A monitor only orders its own role's events. Messages that share no role may happen in either order,
+  whichever the description lists first.
+- A machine may have several states that behave alike, since it isn't minimized.
+- A role may be left waiting for as long as others choose to go round a loop, if it's needed whenever
+  they leave it. That doesn't count as being stuck.
