@@ -1,5 +1,5 @@
 // The machines that accepted descriptions give.
-import conversation { UnknownRole }
+import conversation { Step, UnknownRole }
 import ./shop { Party, Steps, Word, branch, checkout }
 
 fn machine(steps: Steps, role: Party) -> Text { "{conversation.project(steps).machine(role)}" }
@@ -69,6 +69,39 @@ test "each monitor follows its own run" {
 test "a role that's never mentioned has no monitor" {
   expect conversation.project(checkout()).monitor(:courier) fails UnknownRole { role: :courier }
   expect conversation.project<Party, Word>([]).roles().is_empty()
+}
+
+test "each of many roles gets its own machine and monitor" {
+  relay: List<Step<Int, Int>> = List.filled_by(12, role => :message(role, role + 1, 100 + role))
+  protocol = conversation.project(relay)
+  for role in 1..12 {
+    expect protocol.machine(role).role == role
+    var monitor = protocol.monitor(role)
+    monitor.receive(role - 1, 99 + role)
+    monitor.send(role + 1, 100 + role)
+    expect monitor.is_finished()
+  }
+}
+
+test "one label can open two branches if it goes to different roles" {
+  steps: Steps = [
+    :choice(:buyer, [
+      branch(:seller, :order, [:message(:seller, :courier, :ship)]),
+      branch(:courier, :order, [:message(:courier, :seller, :ship)]),
+    ]),
+  ]
+
+  expect machine(steps, :buyer) == """
+    0: send order to seller -> 1
+    0: send order to courier -> 1
+    1: finished
+    """
+  expect machine(steps, :seller) == """
+    0: receive order from buyer -> 1
+    0: receive ship from courier -> 2
+    1: send ship to courier -> 2
+    2: finished
+    """
 }
 
 data Robot { cell: Int, arm: Text }

@@ -1,5 +1,5 @@
 // Descriptions in which a role learns of a choice from whichever peer it hears from.
-import conversation
+import conversation { Branch, Step }
 import ./shop { Steps, branch }
 
 // The bank hears from the seller if the buyer accepts, and from the courier if the buyer declines.
@@ -66,4 +66,45 @@ test "a message from a loop's next round can overtake too" {
 
   answered: Steps = [:message(:bank, :buyer, :paid), :repeat("again")]
   expect verdict([:loop("again", two_informants([]) + answered)]) == "accepted"
+}
+
+// c hears from b, d or a, by which branch a takes. `later` is what follows b's message.
+fn three_informants(take later: List<Step<Text, Text>>) -> List<Step<Text, Text>> {
+  [
+    :choice("a", [
+      Branch {
+        to: "b",
+        label: "one",
+        steps: [:message("a", "d", "one"), :message("b", "c", "x")] + later,
+      },
+      Branch { to: "b", label: "two", steps: [:message("a", "d", "two"), :message("d", "c", "y")] },
+      Branch {
+        to: "b",
+        label: "three",
+        steps: [:message("a", "d", "three"), :message("a", "c", "z")],
+      },
+    ]),
+  ]
+}
+
+test "holding up one of two rivals doesn't hold up the other" {
+  (held, free, label) = each(("d", "a", "z"), ("a", "d", "y"))
+  steps = three_informants([:message("c", held, "ack"), :message(free, "c", label)])
+  _ = conversation.project(steps) catch :unseen_choice(unseen) {
+    expect unseen.role == "c"
+    expect unseen.first.next == :receive("b", "x") and unseen.second.next == :receive(free, label)
+    return
+  }
+
+  panic("c could read {label} first, and finish with x unread")
+}
+
+test "a role may wait for three peers if both rivals are held up" {
+  steps = three_informants([
+    :message("c", "d", "ack"),
+    :message("d", "a", "ack"),
+    :message("a", "c", "z"),
+  ])
+
+  expect conversation.project(steps).monitor("c").waiting_for() == ["b", "d", "a"]
 }
