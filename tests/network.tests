@@ -2,7 +2,7 @@
 import conversation { Event, Message, Monitor, Protocol }
 import random { Rng }
 import ./meaning { Meaning, events_of }
-import ./samples
+import ./samples { Kind }
 
 // A sender in a loop could run ahead without end, so a search has to stop somewhere.
 const queue_capacity = 2
@@ -64,8 +64,9 @@ type Snapshot = (List<Size>, List<Message<Int, Int>>)
 fn Network.snapshot(self) -> Snapshot { (@monitors.map((_, monitor) => monitor.state), @unread) }
 
 test "in every order of events, nobody is surprised or stuck, and nothing is unread" (seed: u64) {
+  kind = each(Kind.all)
   var rng = random.new(seed)
-  for _ in 0..3 { expect_safe(samples.accepted(edit rng).1) }
+  for _ in 0..3 { expect_safe(samples.accepted(edit rng, kind).1) }
 }
 
 // Tries every order of events. It asks more than that somebody can always move: whoever isn't
@@ -123,9 +124,10 @@ fn leading_to(
 }
 
 test "whatever the participants do is part of one run that the description allows" (seed: u64) {
+  kind = each(Kind.all)
   var rng = random.new(seed)
   for _ in 0..10 {
-    (steps, protocol) = samples.accepted(edit rng)
+    (steps, protocol) = samples.accepted(edit rng, kind)
     allowed = meaning.of(steps)
     for _ in 0..5 { expect fits_a_run(allowed, wander(protocol, edit rng)) }
   }

@@ -2,12 +2,13 @@
 import conversation { Branch, Message, Protocol, Step, UnseenChoice }
 import random
 import ./meaning { Meaning, events_of }
-import ./samples { Steps }
+import ./samples { Kind, Steps }
 
 test "every run that a description allows is accepted by all the monitors" (seed: u64) {
+  kind = each(Kind.all)
   var rng = random.new(seed)
   for _ in 0..20 {
-    (steps, protocol) = samples.accepted(edit rng)
+    (steps, protocol) = samples.accepted(edit rng, kind)
     expect_every_run_accepted(meaning.of(steps), protocol)
   }
 }
@@ -40,9 +41,10 @@ fn expect_every_run_accepted(allowed: Meaning, protocol: Protocol<Int, Int>) {
 }
 
 test "a rejection names two branches that the role really can't tell apart" (seed: u64) {
+  kind = each(Kind.all)
   var rng = random.new(seed)
   for _ in 0..100 {
-    steps = samples.description(edit rng)
+    steps = samples.description(edit rng, kind)
     _ = conversation.project(steps) catch e {
       if e is :unseen_choice(unseen) { expect_true_account(steps, unseen) }
     }
@@ -92,21 +94,22 @@ fn step_at(steps: Steps, place: [Size]) -> Step<Int, Int> {
 }
 
 test "a description is accepted if every choice is announced to every role" (seed: u64) {
+  kind = each(Kind.all)
   var rng = random.new(seed)
   for _ in 0..20 {
-    _ = conversation.project(announced(samples.description(edit rng))) catch e {
+    _ = conversation.project(announced(samples.description(edit rng, kind))) catch e {
       expect e is :malformed(_)
     }
   }
 }
 
-// Has each chooser tell all the other roles the label of the branch that it took.
+// Has each chooser tell all the other roles which branch it took.
 fn announced(steps: Steps) -> Steps {
   steps.map(step => match step {
     :loop(name, body) => :loop(name, announced(body))
     :choice(chooser, branches) => :choice(chooser, branches.map(branch => {
-      others = [0, 1, 2, 3].filter(role => role != chooser and role != branch.to)
-      news: Steps = others.map(role => :message(chooser, role, branch.label))
+      others = [0, 1, 2, 3, 4, 5, 6].filter(role => role != chooser and role != branch.to)
+      news: Steps = others.map(role => :message(chooser, role, 10 * (branch.to + 1) + branch.label))
       Branch { ..branch, steps: news + announced(branch.steps) }
     }))
     else => step
