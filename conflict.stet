@@ -35,13 +35,16 @@ pub fn within_view<Role: Name, Label: Name>(
 
 // A role with something left to do must be needed wherever the conversation is. Otherwise it might
 // wait forever, or send what nobody reads.
-fn doubt_about_finishing<Role, Label>(flow: Flow<Role, Label>, seen: View) -> Conflict? {
+fn doubt_about_finishing<Role: Name, Label: Name>(
+  flow: Flow<Role, Label>,
+  seen: View,
+) -> Conflict? {
   node = try seen.node_cut_off_from(flow, seen.visible)
   (:event_at(seen.visible[0]), :finished_at(node))
 }
 
 // A role must know whether to send or to wait.
-fn doubt_about_turn<Role: Name, Label>(
+fn doubt_about_turn<Role: Name, Label: Name>(
   flow: Flow<Role, Label>,
   role: Role,
   next_edges: [EdgeId],
@@ -68,7 +71,7 @@ fn doubt_about_send<Role: Name, Label: Name>(
 }
 
 // A role may wait for several peers only if the first to reach it is sure to be the right one.
-fn doubt_about_sender<Role: Name, Label>(
+fn doubt_about_sender<Role: Name, Label: Name>(
   flow: Flow<Role, Label>,
   next_edges: [EdgeId],
 ) -> Conflict? {

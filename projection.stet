@@ -146,7 +146,7 @@ fn Found.history(self, take arrival: Arrival<Role, Label>?) -> List<Event<Role, 
   events
 }
 
-fn targets<Role, Label>(flow: Flow<Role, Label>, edges: [EdgeId]) -> List<NodeId> {
+fn targets<Role: Name, Label: Name>(flow: Flow<Role, Label>, edges: [EdgeId]) -> List<NodeId> {
   claim every edge in edges {
     edge < flow.edges.size and result.has(flow.edges[edge].target)
   }

@@ -127,7 +127,11 @@ fn runs_that_look_like<Role: Name, Label: Name>(
 }
 
 // Returns the edges from the start to a future, including the event's own if it has one.
-fn Runs.path_to<Role, Label>(self, flow: Flow<Role, Label>, future: Future) -> List<EdgeId> {
+fn Runs.path_to<Role: Name, Label: Name>(
+  self,
+  flow: Flow<Role, Label>,
+  future: Future,
+) -> List<EdgeId> {
   var path = List<EdgeId>()
   node = match future {
     :event_at(edge) => {

@@ -69,7 +69,7 @@ pub fn look<Role: Name, Label: Name>(flow: Flow<Role, Label>, role: Role, seeds:
 }
 
 // Returns a node in view from which no hidden messages lead to any of the goals, if there is one.
-pub fn View.node_cut_off_from<Role, Label>(
+pub fn View.node_cut_off_from<Role: Name, Label: Name>(
   self,
   flow: Flow<Role, Label>,
   goals: [EdgeId],
