@@ -1,7 +1,10 @@
 // Turns a description into a graph, whose nodes are the points that the whole conversation can be
 // at and whose edges are its messages. Loops become cycles, and the branches of a choice join again
 // after it, so the graph is no larger than the description.
+part proofs/flow
+
 import ./description { Branch, Flaw, Malformed, Message, Name, Place, Step }
+import ./runs { Rest, Run }
 
 // An index into a Flow's nodes.
 pub type NodeId = Size
@@ -60,12 +63,47 @@ pub type Flow<Role: Name, Label: Name> {
 pub fn build<Role: Name, Label: Name>(steps: [Step<Role, Label>]) -> Flow<Role, Label> {
   claim never panics except ["deep recursion"]
   claim terminates
-  claim if succeeds { start < result.nodes.size }
+  claim if succeeds { start < result.nodes.size and result.has_runs_of(steps) }
 
-  var builder = Builder<Role, Label> { flow: Flow { nodes: [], edges: [] } }
-  builder.add_steps(steps)
-  _ = builder.add_node()
+  var builder = Builder<Role, Label> {
+    flow: Flow { nodes: [], edges: [] },
+    whole: proof_only(:steps(steps, :nothing)),
+  }
+
+  builder.add_steps(steps, proof_only(:nothing))
+  _ = builder.add_node(proof_only(:nothing))
+  prove every run: Run<Role, Label> {
+    (builder.flow.after(start, run.messages) is not none) == runs.allows(steps, run.messages)
+  } by {
+    follows_description(builder, steps, run.messages)
+  }
+
   take builder.flow
+}
+
+// The graph allows exactly the runs that the description does.
+pub spec fn Flow.has_runs_of(self, steps: [Step<Role, Label>]) -> Bool {
+  every run: Run<Role, Label> {
+    (@after(start, run.messages) is not none) == runs.allows(steps, run.messages)
+  }
+}
+
+// Where some messages lead from a node, or none if there's no such path.
+pub spec fn Flow.after(self, node: NodeId, run: [Message<Role, Label>]) -> NodeId? {
+  last = run.last() else return node
+  @next(try @after(node, run[..run.size - 1]), last)
+}
+
+pub spec fn Flow.next(self, node: NodeId, message: Message<Role, Label>) -> NodeId? {
+  opaque
+
+  claim every edge in @edges {
+    if edge.source == node and edge.message == message { result == edge.target }
+  }
+
+  claim if result is some(target) { @edges.has(Edge { source: node, message, target }) }
+
+  @edges.first_where(edge => edge.source == node and edge.message == message)?.target
 }
 
 // Returns the roles in the order in which the description first mentions them.
@@ -98,87 +136,172 @@ type Builder<Role: Name, Label: Name> {
   // The edges that lead to whatever comes next. Their targets are set when that's known.
   loose: List<EdgeId> = [],
 
-  // The enclosing loops, outermost first. Each starts at the first node that's added inside it.
-  loops: List<(Text, NodeId)> = [],
+  // The enclosing loops, outermost first.
+  loops: List<Loop<Role, Label>> = [],
   trail: Trail = :top,
+
+  // For the proof: the whole description, and what's left of it at each node.
+  whole: ProofOnly<Rest<Role, Label>>,
+  points: ProofOnly<List<Rest<Role, Label>>> = proof_only([]),
 }
+  claim @points.size == @flow.nodes.size
   claim every edge in @loose { edge < @flow.edges.size }
-  claim every (_, first_node) in @loops { first_node <= @flow.nodes.size }
+  claim every enclosing in @loops { enclosing.first_node <= @flow.nodes.size }
 
-// What's been built stays, though an edge's target may be set later.
-spec fn Builder.extends(self, before: Builder<Role, Label>) -> Bool {
-  before.flow.nodes.is_prefix_of(@flow.nodes)
-    and before.flow.edges.size <= @flow.edges.size
-    and every id, edge in before.flow.edges {
-      @flow.edges[id].source == edge.source and @flow.edges[id].message == edge.message
-    }
-}
+// A loop starts at the first node that's added inside it.
+data Loop<Role, Label> { name: Text, first_node: NodeId, restart: ProofOnly<Rest<Role, Label>> }
 
-fn Builder.add_steps(edit self, steps: [Step<Role, Label>]) {
-  claim if succeeds { @extends(old self) }
+// `outside` is what follows the steps.
+fn Builder.add_steps(edit self, steps: [Step<Role, Label>], outside: ProofOnly<Rest<Role, Label>>) {
+  proved require @is_at(:steps(steps, outside))
+  claim identical(@whole, old @whole)
+  claim if succeeds {
+    @extends(old self) and identical(@loops, old @loops) and @is_at(outside)
+  }
+
+  claim if succeeds {
+    @drops_no_edge(old self, []) and @is_complete_from(old @points.size)
+  }
 
   outer = Frozen.of(@trail)
   for index, step in steps {
-    invariant @extends(old self)
+    invariant @extends(old self) and identical(@loops, old @loops)
+    invariant @is_at(:steps(steps[index..], outside))
+    invariant @drops_no_edge(old self, []) and @is_complete_from(old @points.size)
 
     @trail = :inside(outer, index)
     if @loose.is_empty() and not @flow.nodes.is_empty() { fail @malformed(:unreachable_step) }
 
+    spec here: Rest<Role, Label> = :steps(steps[index..], outside)
+    spec later: Rest<Role, Label> = :steps(steps[index + 1..], outside)
+    prove steps[index..][1..] == steps[index + 1..]
     match step {
-      :message(from, to, label) => @add_edge(@add_node(), Message { from, to, label })
-      :choice(chooser, branches) => @add_choice(chooser, branches)
+      :message(from, to, label) =>
+        @add_message(Message { from, to, label }, proof_only(here), proof_only(later))
+      :choice(chooser, branches) =>
+        @add_choice(chooser, branches, proof_only(here), proof_only(later))
       :loop(name, body) => {
-        @loops.push((name, @flow.nodes.size))
-        @add_steps(body)
+        spec end: Rest<Role, Label> = :loop_end(name, body, later)
+        first_node = @flow.nodes.size
+        @loops.push(Loop { name, first_node, restart: proof_only(:steps(body, end)) })
+        @add_steps(body, proof_only(end))
         _ = @loops.pop()
       }
-      :repeat(name) => @add_repeat(name)
+      :repeat(name) => @add_repeat(name, proof_only(here), proof_only(later))
     }
+
+    prove @is_at(later)
   }
 
   @trail = outer.value
 }
 
-fn Builder.add_choice(edit self, chooser: Role, branches: [Branch<Role, Label>]) {
-  claim if succeeds { @extends(old self) }
+// In this and the next two, `here` is what's left before the step, and `later` what's left after
+// it.
+fn Builder.add_message(
+  edit self,
+  message: Message<Role, Label>,
+  here: ProofOnly<Rest<Role, Label>>,
+  later: ProofOnly<Rest<Role, Label>>,
+) {
+  proved require @is_at(here) and (@loose.size > 0 or @points.size == 0)
+  proved require is_step(here, :message(message.from, message.to, message.label), later)
+  claim identical(@whole, old @whole)
+  claim if succeeds {
+    @extends(old self) and identical(@loops, old @loops) and @is_at(later)
+  }
+
+  claim if succeeds {
+    @drops_no_edge(old self, []) and @is_complete_from(old @points.size)
+  }
+
+  @add_edge(@add_node(here), message)
+}
+
+fn Builder.add_choice(
+  edit self,
+  chooser: Role,
+  branches: [Branch<Role, Label>],
+  here: ProofOnly<Rest<Role, Label>>,
+  later: ProofOnly<Rest<Role, Label>>,
+) {
+  proved require @is_at(here) and (@loose.size > 0 or @points.size == 0)
+  proved require is_step(here, :choice(chooser, branches), later)
+  claim identical(@whole, old @whole)
+  claim if succeeds {
+    @extends(old self) and identical(@loops, old @loops) and @is_at(later)
+  }
+
+  claim if succeeds {
+    @drops_no_edge(old self, []) and @is_complete_from(old @points.size)
+  }
 
   if branches.is_empty() { fail @malformed(:no_branches) }
 
-  node = @add_node()
+  node = @add_node(here)
   var openings = Set<Message<Role, Label>>(), ends = List<EdgeId>()
   outer = Frozen.of(@trail)
   for index, branch in branches {
-    invariant @extends(old self) and node < @flow.nodes.size
-    invariant every edge in ends { edge < @flow.edges.size }
+    invariant @extends(old self) and identical(@loops, old @loops)
+    invariant node < @flow.nodes.size and @points[node] == here
+    invariant @loose.is_empty() and @is_at(later)
+    invariant every edge in ends { @leads_to(edge, runs.settled(later, true)) }
+    invariant @drops_no_edge(old self, ends) and @is_complete_from(node + 1)
     invariant every exit in @flow.nodes[node].exits {
       @flow.edges[exit].message.from == chooser and openings.has(@flow.edges[exit].message)
+    }
+
+    invariant every earlier in branches[..index] {
+      message = Message { from: chooser, to: earlier.to, label: earlier.label }
+      any edge in @flow.edges { edge.source == node and edge.message == message }
     }
 
     @trail = :inside(outer, index)
     opening = Message { from: chooser, to: branch.to, label: branch.label }
     if not openings.add(opening) { fail @malformed(:duplicate_branch(opening)) }
+    prove runs.next(here, opening) == runs.settled(:steps(branch.steps, later), true)
     @add_edge(node, opening)
-    @add_steps(branch.steps)
+    @add_steps(branch.steps, later)
     ends.append(replace(edit @loose, []))
   }
 
+  prove @is_complete(node)
   @trail = outer.value
   @loose = ends
 }
 
-fn Builder.add_repeat(edit self, name: Str) {
-  (_, first_node) =
-    @loops.last_where(((other, _)) => other == name) else fail @malformed(:unknown_loop(name))
+fn Builder.add_repeat(
+  edit self,
+  name: Str,
+  here: ProofOnly<Rest<Role, Label>>,
+  later: ProofOnly<Rest<Role, Label>>,
+) {
+  proved require @is_at(here) and is_step(here, :repeat(name), later)
+  claim identical(@whole, old @whole)
+  claim if succeeds {
+    @extends(old self) and identical(@loops, old @loops) and @is_at(later)
+  }
+
+  claim if succeeds {
+    @drops_no_edge(old self, []) and @points.size == old @points.size
+  }
+
+  Loop { first_node, .. } =
+    @loops.last_where(other => other.name == name) else fail @malformed(:unknown_loop(name))
   if first_node == @flow.nodes.size { fail @malformed(:empty_loop(name)) }
   @tie_loose_edges(first_node)
 }
 
-fn Builder.add_node(edit self) -> NodeId {
-  claim result == old @flow.nodes.size and @flow.nodes.size == result + 1
+fn Builder.add_node(edit self, here: ProofOnly<Rest<Role, Label>>) -> NodeId {
+  proved require every edge in @loose { @leads_to(edge, here) }
+  claim result == old @flow.nodes.size and @points == old @points + [here]
   claim @extends(old self) and @flow.nodes[result].exits.is_empty()
+  claim @loose.is_empty() and @drops_no_edge(old self, [])
+  claim identical(@loops, old @loops) and identical(@whole, old @whole)
 
   node = @flow.nodes.size
   @flow.nodes.push(Node { exits: [], trail: @trail })
+  @points = proof_only(@points + [here])
   @tie_loose_edges(node)
   node
 }
@@ -197,10 +320,21 @@ fn Builder.add_edge(edit self, node: NodeId, message: Message<Role, Label>) {
 }
 
 fn Builder.tie_loose_edges(edit self, target: NodeId) {
-  proved require target < @flow.nodes.size
-  claim @extends(old self) and identical(@flow.nodes, old @flow.nodes)
+  proved require target < @points.size and every edge in @loose { @leads_to(edge, @points[target]) }
 
-  for edge in @loose { @flow.edges[edge].target = target }
+  claim @keeps_edges(old self) and identical(@flow.nodes, old @flow.nodes)
+  claim @loose.is_empty() and @drops_no_edge(old self, [])
+
+  for at, edge in @loose {
+    invariant @keeps_edges(old self) and @flow.edges.size == old @flow.edges.size
+    invariant every id in 0..@flow.edges.size {
+      @flow.edges[id].target
+        == if @loose[..at].has(id) { target } else { (old self).flow.edges[id].target }
+    }
+
+    @flow.edges[edge].target = target
+  }
+
   @loose.clear()
 }
 
