@@ -2,10 +2,13 @@
 
 pub module
 
+part proofs/conversation
+
 import ./description
-import ./flow
+import ./flow { Flow, start }
 import ./machine
 import ./projection
+import ./runs { Run, events_of }
 import ./unseen_choice
 
 // Any type that can be a Map's key, and owns its data, can be a role or a label.
@@ -31,6 +34,18 @@ pub type Protocol<Role: Name, Label: Name> {
   roles_in_order: Set<Role>,
   machines: List<Frozen<Machine<Role, Label>>>,
 } where roles_in_order.size == machines.size
+  claim every position, each in @machines { each.role == @roles_in_order.key_at(position) }
+
+// The machine that's for this role, if there is one.
+pub spec fn Protocol.machine_of(self, role: Role) -> Machine<Role, Label>? {
+  @machines.first_where(each => each.role == role)?.value
+}
+
+// Whether a role's machine allows these events, from its start. A role that has none does nothing.
+pub spec fn Protocol.accepts(self, role: Role, events: [Event<Role, Label>]) -> Bool {
+  own = @machine_of(role) else return events.is_empty()
+  machine.state_after(own.states, events) is not none
+}
 
 // Why a description was turned away.
 pub type Rejection<Role, Label> =
@@ -56,25 +71,59 @@ UnknownRole<Role: Shown> is Shown {
 // Checks a description, and derives each role's machine from it.
 pub fn project<Role: Name, Label: Name>(steps: [Step<Role, Label>]) -> Protocol<Role, Label>
     fails Rejection<Role, Label> {
+  // Every role accepts its part of every run that the description allows, however long.
+  claim if succeeds {
+    every run: Run<Role, Label> {
+      every role: Role {
+        if runs.allows(steps, run.messages) { result.accepts(role, events_of(role, run.messages)) }
+      }
+    }
+  }
+
   graph = flow.build(steps) catch e { fail :malformed(e) }
   roles = graph.roles()
   machines = roles.map(role => Frozen.of(projection.machine_for(graph, role))) catch e {
     fail :unseen_choice(e)
   }
 
-  Protocol { roles_in_order: roles, machines }
+  protocol = Protocol { roles_in_order: roles, machines }
+  prove protocol.is_projection_of(graph)
+  prove every run: Run<Role, Label> {
+    every role: Role {
+      if runs.allows(steps, run.messages) { protocol.accepts(role, events_of(role, run.messages)) }
+    }
+  } by {
+    run_is_accepted(graph, protocol, role, run.messages)
+  }
+
+  protocol
 }
 
 // Returns the roles in the order in which the description first mentions them.
-pub fn Protocol.roles(self) -> List<Role> { @roles_in_order.keys() }
+pub fn Protocol.roles(self) -> List<Role> {
+  claim never panics
+  claim every role: Role { result.has(role) == (@machine_of(role) is not none) }
+
+  @roles_in_order.keys()
+}
 
 // Returns a role's machine, to print it or to generate code from it.
 pub fn Protocol.machine(self, role: Role) -> Frozen<Machine<Role, Label>> fails UnknownRole<Role> {
+  claim never panics
+  claim succeeds == (@machine_of(role) is not none)
+  claim if succeeds { identical(@machine_of(role), result.value) }
+  claim if fails unknown { unknown.role == role }
+
   position = @roles_in_order.position(role) else fail UnknownRole { role }
   @machines[position]
 }
 
 // Returns a new monitor, for one role in one run of the conversation.
 pub fn Protocol.monitor(self, role: Role) -> Monitor<Role, Label> fails UnknownRole<Role> {
+  claim never panics
+  claim succeeds == (@machine_of(role) is not none)
+  claim if succeeds { @machine_of(role) is some(own) and result.is_after(own, []) }
+  claim if fails unknown { unknown.role == role }
+
   machine.start_monitor(@machine(role))
 }

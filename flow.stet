@@ -121,15 +121,6 @@ pub fn Flow.roles(self) -> Set<Role> {
   roles
 }
 
-// Whether the edges form a path that begins at the node.
-pub spec fn Flow.allows(self, node: NodeId, run: [EdgeId]) -> Bool {
-  first = run.first() else return true
-  node < @nodes.size
-    and @nodes[node].exits.has(first)
-    and first < @edges.size
-    and @allows(@edges[first].target, run[1..])
-}
-
 type Builder<Role: Name, Label: Name> {
   flow: Flow<Role, Label>,
 

@@ -34,6 +34,16 @@ pub spec fn is_closed<Role: Name, Label: Name>(states: [State<Role, Label>]) -> 
   }
 }
 
+// The state that a role's events lead to from the start, or none if one of them isn't allowed.
+pub spec fn state_after<Role: Name, Label: Name>(
+  states: [State<Role, Label>],
+  events: [Event<Role, Label>],
+) -> StateId? {
+  last = events.last() else return 0
+  state = try states.get(try state_after(states, events[..events.size - 1]))
+  state.get(last)
+}
+
 pub fn from_states<Role: Name, Label: Name>(
   take role: Role,
   take states: List<State<Role, Label>>,
@@ -75,6 +85,15 @@ Unexpected<Role: Shown, Label: Shown> is Shown {
     if @expected.is_empty() { return "{@role} can't {@event}: it has finished" }
     "{@role} can't {@event}: expected to {@expected.map(event => "{event}").join(" or ")}"
   }
+}
+
+// The monitor is where these events lead in this machine.
+pub spec fn Monitor.is_after(
+  self,
+  machine: Machine<Role, Label>,
+  events: [Event<Role, Label>],
+) -> Bool {
+  identical(@machine.value, machine) and state_after(machine.states, events) == @state
 }
 
 pub fn start_monitor<Role: Name, Label: Name>(

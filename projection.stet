@@ -5,21 +5,19 @@ part proofs/projection
 
 import ./conflict
 import ./description { Message, Name }
-import ./flow { EdgeId, Flow, NodeId, start }
-import ./machine { Event, Machine, State, StateId }
+import ./flow { Edge, EdgeId, Flow, NodeId, start }
+import ./machine { Event, Machine, State, StateId, state_after }
+import ./runs { Run, events_of }
 import ./unseen_choice
-import ./view
+import ./view { View }
 
 // Fails if the role would have to act on a choice that it wasn't told about.
 pub fn machine_for<Role: Name, Label: Name>(
   flow: Flow<Role, Label>,
   role: Role,
 ) -> Machine<Role, Label> {
-  // The machine accepts the role's part of every run, however long.
   claim if succeeds {
-    result.role == role and every run: List<EdgeId> {
-      if flow.allows(start, run) { accepts(flow, role, result.states, 0, run) }
-    }
+    result.role == role and follows_every_run(flow, role, result.states)
   }
 
   var found = Found<Role, Label> {}, states = List<State<Role, Label>>()
@@ -32,31 +30,29 @@ pub fn machine_for<Role: Name, Label: Name>(
     states.push(found.transitions(flow, role, states.size))
   }
 
-  prove every run: List<EdgeId> {
-    if flow.allows(start, run) { accepts(flow, role, states, 0, run) }
-  } by {
-    run_is_accepted(flow, role, found, states, 0, start, run)
+  prove every run: Run<Role, Label> { follows(flow, role, states, run.messages) } by {
+    run_is_tracked(flow, role, found, states, run.messages)
   }
 
   machine.from_states(role, states)
 }
 
-// Whether a machine that's in the given state has a transition for each of the role's events in a
-// run.
-pub spec fn accepts<Role: Name, Label: Name>(
+pub spec fn follows_every_run<Role: Name, Label: Name>(
   flow: Flow<Role, Label>,
   role: Role,
   states: [State<Role, Label>],
-  state: StateId,
-  run: [EdgeId],
 ) -> Bool {
-  first = run.first() else return true
-  if first >= flow.edges.size or state >= states.size { return false }
-  Message { from, to, label } = flow.edges[first].message
-  if from != role and to != role { return accepts(flow, role, states, state, run[1..]) }
+  every run: Run<Role, Label> { follows(flow, role, states, run.messages) }
+}
 
-  event: Event<Role, Label> = if from == role { :send(to, label) } else { :receive(from, label) }
-  states[state].get(event) is some(next) and accepts(flow, role, states, next, run[1..])
+// If the graph allows the run, the machine accepts the role's part of it.
+pub spec fn follows<Role: Name, Label: Name>(
+  flow: Flow<Role, Label>,
+  role: Role,
+  states: [State<Role, Label>],
+  run: [Message<Role, Label>],
+) -> Bool {
+  flow.after(start, run) is none or state_after(states, events_of(role, run)) is not none
 }
 
 data Arrival<Role, Label> { from: StateId, event: Event<Role, Label> }

@@ -1,6 +1,7 @@
 // What a description means: the runs that it allows. Only claims use this. It reads the steps one
 // message at a time, and knows nothing of graphs or machines.
 import ./description { Message, Name, Step }
+import ./machine { Event }
 
 // Messages in the order in which they're sent. It may be of any length.
 pub spec data Run<Role, Label> { messages: List<Message<Role, Label>> }
@@ -11,6 +12,18 @@ pub spec fn allows<Role: Name, Label: Name>(
   run: [Message<Role, Label>],
 ) -> Bool {
   rest_after(steps, run) is not none
+}
+
+// A role's part of a run.
+pub spec fn events_of<Role: Name, Label: Name>(
+  role: Role,
+  run: [Message<Role, Label>],
+) -> [Event<Role, Label>] {
+  Message { from, to, label } = run.last() else return []
+  earlier = events_of(role, run[..run.size - 1])
+  if from == role { return earlier + [:send(to, label)] }
+  if to == role { return earlier + [:receive(from, label)] }
+  earlier
 }
 
 // What's left of a description, partway through a conversation.

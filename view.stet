@@ -27,7 +27,7 @@ pub data View {
 
 // Returns the role's view when its last event led to one of the seeds.
 pub fn look<Role: Name, Label: Name>(flow: Flow<Role, Label>, role: Role, seeds: [NodeId]) -> View {
-  claim every seed in seeds { covers(flow, role, result.visible, seed) }
+  claim result.is_closed(flow, role) and every seed in seeds { result.nodes.has(seed) }
 
   var view = View { nodes: Map(), visible: [] }, done = 0
   for at, seed in seeds {
@@ -61,10 +61,6 @@ pub fn look<Role: Name, Label: Name>(flow: Flow<Role, Label>, role: Role, seeds:
 
   prove every node, _ in view.nodes { view.has_exits_of(flow, role, node) }
   view.visible.sort()
-  prove every seed in seeds { covers(flow, role, view.visible, seed) } by {
-    closed_view_covers(flow, role, view, seed)
-  }
-
   view
 }
 
@@ -119,30 +115,11 @@ pub spec fn is_grouped<Role: Name, Label: Name>(
     and group.has(edge)
 }
 
-// However the conversation goes on from the node, the first edge that the role sees is listed.
-pub spec fn covers<Role: Name, Label: Name>(
+// The conversation can't leave the view without the role seeing it.
+pub spec fn View.is_closed<Role: Name, Label: Name>(
+  self,
   flow: Flow<Role, Label>,
   role: Role,
-  listed: [EdgeId],
-  node: NodeId,
 ) -> Bool {
-  every run: List<EdgeId> {
-    if flow.allows(node, run) { foresees(flow, role, listed, run) }
-  }
-}
-
-// If the role sees any of the run, the first edge that it sees is listed.
-pub spec fn foresees<Role: Name, Label: Name>(
-  flow: Flow<Role, Label>,
-  role: Role,
-  listed: [EdgeId],
-  run: [EdgeId],
-) -> Bool {
-  first = run.first() else return true
-  first < flow.edges.size
-    and if flow.edges[first].message.involves(role) {
-      listed.has(first)
-    } else {
-      foresees(flow, role, listed, run[1..])
-    }
+  every node, _ in @nodes { @has_exits_of(flow, role, node) }
 }

@@ -1,7 +1,7 @@
 // Why a machine accepts every run: its state always tracks the node that the conversation is at.
 part of projection
 
-// Whatever the role sees next from this node, the state has it among its edges.
+// The node is in one of the views that the state stands for.
 spec fn Found.tracks(
   self,
   flow: Flow<Role, Label>,
@@ -9,7 +9,18 @@ spec fn Found.tracks(
   state: StateId,
   node: NodeId,
 ) -> Bool {
-  state < @next_edges.size and view.covers(flow, role, @next_edges.key_at(state), node)
+  state < @next_edges.size and covers(flow, role, @next_edges.key_at(state), node)
+}
+
+spec fn covers<Role: Name, Label: Name>(
+  flow: Flow<Role, Label>,
+  role: Role,
+  next_edges: List<EdgeId>,
+  node: NodeId,
+) -> Bool {
+  any seen: View {
+    seen.visible == next_edges and seen.nodes.has(node) and seen.is_closed(flow, role)
+  }
 }
 
 spec fn Found.tracks_target(
@@ -54,43 +65,40 @@ spec fn Found.is_complete(
     }
 }
 
-proof fn run_is_accepted<Role: Name, Label: Name>(
+proof fn run_is_tracked<Role: Name, Label: Name>(
   flow: Flow<Role, Label>,
   role: Role,
   found: Found<Role, Label>,
   states: [State<Role, Label>],
-  id: StateId,
-  node: NodeId,
-  run: List<EdgeId>,
+  run: [Message<Role, Label>],
 ) {
-  require id < states.size and states.size == found.next_edges.size
-  require every other, state in states { found.is_complete(flow, role, other, state) }
-  require flow.allows(node, run), view.foresees(flow, role, found.next_edges.key_at(id), run)
-  claim accepts(flow, role, states, id, run)
-  decreases run.size
-
-  first = run.first() else return
-  edge = flow.edges[first]
-  if view.event_of(role, edge.message) is some(event) {
-    if states[id].get(event) is some(next) {
-      // The transition keeps track of the run, so the rest of it is foreseen too.
-      prove found.is_complete(flow, role, id, states[id]) and found.next_edges.key_at(id).has(first)
-      prove found.tracks(flow, role, next, edge.target)
-      covered_run_is_foreseen(flow, role, found.next_edges.key_at(next), edge.target, run[1..])
-      run_is_accepted(flow, role, found, states, next, edge.target, run[1..])
-    }
-  } else {
-    run_is_accepted(flow, role, found, states, id, edge.target, run[1..])
+  require states.size == found.next_edges.size, found.tracks(flow, role, 0, start)
+  require every id, state in states { found.is_complete(flow, role, id, state) }
+  claim if flow.after(start, run) is some(node) {
+    state_after(states, events_of(role, run)) is some(id) and found.tracks(flow, role, id, node)
   }
+
+  last = run.last() else return
+  earlier = run[..run.size - 1]
+  run_is_tracked(flow, role, found, states, earlier)
+  source = flow.after(start, earlier) else return
+  id = state_after(states, events_of(role, earlier)) else return
+  target = flow.next(source, last) else return
+  edge = flow.edges.find(Edge { source, message: last, target }) else return
+  edge_is_covered(flow, role, found.next_edges.key_at(id), edge)
+  prove found.is_complete(flow, role, id, states[id])
 }
 
-proof fn covered_run_is_foreseen<Role: Name, Label: Name>(
+proof fn edge_is_covered<Role: Name, Label: Name>(
   flow: Flow<Role, Label>,
   role: Role,
-  listed: [EdgeId],
-  node: NodeId,
-  run: List<EdgeId>,
+  next_edges: List<EdgeId>,
+  edge: EdgeId,
 ) {
-  require view.covers(flow, role, listed, node), flow.allows(node, run)
-  claim view.foresees(flow, role, listed, run)
+  require edge < flow.edges.size, covers(flow, role, next_edges, flow.edges[edge].source)
+  claim if flow.edges[edge].message.involves(role) {
+    next_edges.has(edge)
+  } else {
+    covers(flow, role, next_edges, flow.edges[edge].target)
+  }
 }

@@ -1,0 +1,29 @@
+// What a protocol has to do with the graph that it came from.
+part of conversation
+
+// Each machine follows the graph, and a role that has none isn't in the graph.
+spec fn Protocol.is_projection_of(self, graph: Flow<Role, Label>) -> Bool {
+  every role: Role {
+    if @machine_of(role) is some(own) {
+      projection.follows_every_run(graph, role, own.states)
+    } else {
+      every edge in graph.edges { not edge.message.involves(role) }
+    }
+  }
+}
+
+proof fn run_is_accepted<Role: Name, Label: Name>(
+  graph: Flow<Role, Label>,
+  protocol: Protocol<Role, Label>,
+  role: Role,
+  run: [Message<Role, Label>],
+) {
+  require protocol.is_projection_of(graph)
+  claim if graph.after(start, run) is not none { protocol.accepts(role, events_of(role, run)) }
+
+  if protocol.machine_of(role) is some(own) {
+    prove projection.follows(graph, role, own.states, (Run { messages: run }).messages)
+  } else if run.size > 0 {
+    run_is_accepted(graph, protocol, role, run[..run.size - 1])
+  }
+}

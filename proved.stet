@@ -1,0 +1,41 @@
+// Claims about several calls, made as a user would make them.
+import ./conversation { Event, Monitor, Name, Protocol }
+
+// Takes a new monitor through a role's events. The claims on `project` are about `accepts`, and
+// this shows that it's what a real monitor does.
+pub fn replay<Role: Name, Label: Name>(
+  protocol: Protocol<Role, Label>,
+  role: Role,
+  events: [Event<Role, Label>],
+) -> Monitor<Role, Label> {
+  claim succeeds == (protocol.roles().has(role) and protocol.accepts(role, events))
+  claim if succeeds {
+    every event: Event<Role, Label> {
+      result.expected().has(event) == protocol.accepts(role, events + [event])
+    }
+  }
+
+  var monitor = protocol.monitor(role)
+  for done, event in events {
+    invariant protocol.machine_of(role) is some(own) and monitor.is_after(own, events[..done])
+
+    proof protocol_accepts_prefix(protocol, role, events, done + 1)
+    monitor.step(event)
+  }
+
+  monitor
+}
+
+proof fn protocol_accepts_prefix<Role: Name, Label: Name>(
+  protocol: Protocol<Role, Label>,
+  role: Role,
+  events: [Event<Role, Label>],
+  size: Int,
+) {
+  require 0 <= size <= events.size
+  claim if protocol.accepts(role, events) { protocol.accepts(role, events[..size]) }
+
+  if size < events.size {
+    protocol_accepts_prefix(protocol, role, events[..events.size - 1], size)
+  }
+}
