@@ -1,7 +1,10 @@
 // A role that waits for several peers learns the branch from whichever it hears from first. That's
 // only right if none of the others can get a later message to it before then.
-import ./description { Name }
-import ./flow { EdgeId, Flow, NodeId }
+part proofs/overtaking
+
+import ./description { Message, Name }
+import ./flow { Edge, EdgeId, Flow, NodeId }
+import ./runs { Run }
 
 // Supposes that the awaited edge's message is slow. Returns a rival that could send to the same
 // role in the meantime, if there is one.
@@ -14,12 +17,30 @@ pub fn find_rival<Role: Name, Label: Name>(
   awaited: EdgeId,
   rivals: Set<Role>,
 ) -> Role? {
+  claim if result is some(rival) { rivals.has(rival) }
+  claim if result is none {
+    awaited < flow.edges.size
+      and every rival in rivals { cannot_overtake(flow, flow.edges[awaited], rival) }
+  }
+
   role = flow.edges[awaited].message.to
   first = flow.edges[awaited].target
   var held_up = Map.of_pairs([(first, Set.of([role]))]), pending = Deque<NodeId>()
   pending.push_back(first)
   while pending.pop_front() is some(node) {
-    for exit in flow.nodes[node].exits {
+    invariant held_up.get(first) is some(held) and every who in held { who == role }
+    invariant every edge in flow.edges {
+      pending.has(edge.source) or is_handled(held_up, role, rivals, edge)
+    }
+
+    for at, exit in flow.nodes[node].exits {
+      invariant held_up.get(first) is some(held) and every who in held { who == role }
+      invariant every id, edge in flow.edges {
+        pending.has(edge.source)
+          or flow.nodes[node].exits[at..].has(id)
+          or is_handled(held_up, role, rivals, edge)
+      }
+
       edge = flow.edges[exit]
       var waiting = held_up[node]
       if waiting.has(edge.message.from) {
@@ -33,7 +54,52 @@ pub fn find_rival<Role: Name, Label: Name>(
     }
   }
 
+  prove every rival in rivals { cannot_overtake(flow, flow.edges[awaited], rival) } by {
+    prove every run: Run<Role, Label> {
+      flow.after(first, run.messages) is none or not overtakes(role, rival, run.messages)
+    } by {
+      search_covers_run(flow, held_up, role, rivals, first, rival, run.messages)
+    }
+  }
+
   none
+}
+
+// However the conversation goes on after the edge, the rival can't send to the edge's receiver
+// before that has read the edge's message.
+pub spec fn cannot_overtake<Role: Name, Label: Name>(
+  flow: Flow<Role, Label>,
+  awaited: Edge<Role, Label>,
+  rival: Role,
+) -> Bool {
+  opaque
+  every run: Run<Role, Label> {
+    flow.after(awaited.target, run.messages) is none
+      or not overtakes(awaited.message.to, rival, run.messages)
+  }
+}
+
+// In this run, the rival sends to the role without having had to wait for it.
+pub spec fn overtakes<Role: Name, Label: Name>(
+  role: Role,
+  rival: Role,
+  run: [Message<Role, Label>],
+) -> Bool {
+  last = run.last() else return false
+  earlier = run[..run.size - 1]
+  overtakes(role, rival, earlier)
+    or (last.from == rival and last.to == role and not waits_for(role, rival, earlier))
+}
+
+// If the role does nothing, `who` can't get to the end of this run.
+pub spec fn waits_for<Role: Name, Label: Name>(
+  role: Role,
+  who: Role,
+  run: [Message<Role, Label>],
+) -> Bool {
+  last = run.last() else return who == role
+  earlier = run[..run.size - 1]
+  waits_for(role, who, earlier) or (last.to == who and waits_for(role, last.from, earlier))
 }
 
 // Records one way of reaching a node, and returns whether that changed what's known of it.
@@ -42,6 +108,13 @@ fn narrow<Role: Name>(
   node: NodeId,
   take waiting: Set<Role>,
 ) -> Bool {
+  claim held_up.get(node) is some(known) and waiting.has_all(known)
+  claim if (old held_up).get(node) is some(known) { known.has_all(held_up[node]) }
+  claim result or ((old held_up).get(node) is some(known) and held_up[node].has_all(known))
+  claim every other: NodeId {
+    other == node or identical(held_up.get(other), (old held_up).get(other))
+  }
+
   edit known = held_up.get(node) else {
     held_up[node] = waiting
     return true
