@@ -29,17 +29,22 @@ pub fn within_view<Role: Name, Label: Name>(
   role: Role,
   seen: View,
 ) -> Conflict? {
+  proved require seen.is_closed(flow, role) and seen.is_sound(flow, role)
+
   if seen.visible.is_empty() { return none }
-  doubt_about_finishing(flow, seen) else doubt_about_send(flow, role, seen)
+  doubt_about_finishing(flow, role, seen) else doubt_about_send(flow, role, seen)
 }
 
 // A role with something left to do must be needed wherever the conversation is. Otherwise it might
 // wait forever, or send what nobody reads.
 fn doubt_about_finishing<Role: Name, Label: Name>(
   flow: Flow<Role, Label>,
+  role: Role,
   seen: View,
 ) -> Conflict? {
-  node = try seen.node_cut_off_from(flow, seen.visible)
+  proved require seen.is_closed(flow, role) and seen.is_sound(flow, role)
+
+  node = try seen.node_cut_off_from(flow, proof_only(role), seen.visible)
   (:event_at(seen.visible[0]), :finished_at(node))
 }
 
@@ -60,8 +65,11 @@ fn doubt_about_send<Role: Name, Label: Name>(
   role: Role,
   seen: View,
 ) -> Conflict? {
+  proved require seen.is_closed(flow, role) and seen.is_sound(flow, role)
+
   for event, edges in view.by_event(flow, role, seen.visible) {
-    if event is :send(_, _) and seen.node_cut_off_from(flow, edges) is some(node) {
+    if event is :send(_, _)
+        and seen.node_cut_off_from(flow, proof_only(role), edges) is some(node) {
       instead = view.look(flow, role, [node]).visible.first() else panic("the role is needed there")
       return (:event_at(edges[0]), :event_at(instead))
     }
