@@ -3,10 +3,14 @@
 // They follow the send and receive conditions of Li, Stutz, Wies and Zufferey, "Complete Multiparty
 // Session Type Projection with Automata" (CAV 2023), and are stricter: a role must also know when
 // it's finished, and must be able to take whatever comes from a peer that it's waiting for.
-import ./description { Name }
+part proofs/conflict
+
+import ./description { Message, Name }
 import ./flow { EdgeId, Flow, NodeId }
-import ./overtaking
-import ./view { View }
+import ./machine { Event }
+import ./overtaking { cannot_overtake }
+import ./runs { Run, events_of }
+import ./view { View, leads, reaches }
 
 // What may lie ahead of a role: an edge that's its next event, or a node after which it has none.
 pub type Future = event_at(EdgeId) | finished_at(NodeId)
@@ -14,12 +18,46 @@ pub type Future = event_at(EdgeId) | finished_at(NodeId)
 // Two futures that are both possible, where what's right for one is wrong for the other.
 pub type Conflict = (Future, Future)
 
+// A role may go ahead with the event if the conversation is at the node. Having no conflict comes
+// to this, for every node in view and every event that may be next.
+pub spec fn suits<Role: Name, Label: Name>(
+  flow: Flow<Role, Label>,
+  role: Role,
+  node: NodeId,
+  event: Event<Role, Label>,
+) -> Bool {
+  opaque
+  is_needed(flow, role, node) and every edge in flow.edges {
+    if edge.source == node and edge.message.from == role {
+      event is :send(to, label) and flow.next(node, Message { from: role, to, label }) is not none
+    } else if edge.source == node and edge.message.to == role {
+      event is :receive(peer, _)
+        and (peer == edge.message.from or cannot_overtake(flow, edge, peer))
+    } else {
+      true
+    }
+  }
+}
+
+// The conversation can go on from the node to something that the role takes part in.
+pub spec fn is_needed<Role: Name, Label: Name>(
+  flow: Flow<Role, Label>,
+  role: Role,
+  node: NodeId,
+) -> Bool {
+  any run: Run<Role, Label> {
+    flow.after(node, run.messages) is not none and events_of(role, run.messages).size > 0
+  }
+}
+
 // Looks for a conflict among the edges that could be a role's next event.
 pub fn among<Role: Name, Label: Name>(
   flow: Flow<Role, Label>,
   role: Role,
   next_edges: [EdgeId],
 ) -> Conflict? {
+  claim if result is none { agree(flow, role, next_edges) }
+
   doubt_about_turn(flow, role, next_edges) else doubt_about_sender(flow, next_edges)
 }
 
@@ -30,6 +68,7 @@ pub fn within_view<Role: Name, Label: Name>(
   seen: View,
 ) -> Conflict? {
   proved require seen.is_closed(flow, role) and seen.is_sound(flow, role)
+  claim if result is none { is_settled(flow, role, seen) }
 
   if seen.visible.is_empty() { return none }
   doubt_about_finishing(flow, role, seen) else doubt_about_send(flow, role, seen)
@@ -66,8 +105,18 @@ fn doubt_about_send<Role: Name, Label: Name>(
   seen: View,
 ) -> Conflict? {
   proved require seen.is_closed(flow, role) and seen.is_sound(flow, role)
+  claim if result is none {
+    every edge in seen.visible { is_safe_to_send(flow, role, seen, edge) }
+  }
 
-  for event, edges in view.by_event(flow, role, seen.visible) {
+  groups = view.by_event(flow, role, seen.visible)
+  for event, edges in groups {
+    invariant every done, group in groups {
+      _rest.has(done)
+        or done is :receive(_, _)
+        or every node, _ in seen.nodes { reaches(flow, role, node, group) }
+    }
+
     if event is :send(_, _)
         and seen.node_cut_off_from(flow, proof_only(role), edges) is some(node) {
       instead = view.look(flow, role, [node]).visible.first() else panic("the role is needed there")
@@ -83,10 +132,16 @@ fn doubt_about_sender<Role: Name, Label: Name>(
   flow: Flow<Role, Label>,
   next_edges: [EdgeId],
 ) -> Conflict? {
+  claim if result is none {
+    every awaited in next_edges { is_safe_to_await(flow, next_edges, awaited) }
+  }
+
   senders = Set.of(next_edges.map(edge => flow.edges[edge].message.from))
   if senders.size < 2 { return none }
 
-  for awaited in next_edges {
+  for at, awaited in next_edges {
+    invariant every earlier in next_edges[..at] { is_safe_to_await(flow, next_edges, earlier) }
+
     var rivals = copy senders
     rivals.swap_remove(flow.edges[awaited].message.from)
     rival = overtaking.find_rival(flow, awaited, rivals) else continue

@@ -31,7 +31,7 @@ pub fn machine_for<Role: Name, Label: Name>(
   }
 
   prove every run: Run<Role, Label> { follows(flow, role, states, run.messages) } by {
-    run_is_tracked(flow, role, found, states, run.messages)
+    run_is_followed(flow, role, found, states, run.messages)
   }
 
   machine.from_states(role, states)
@@ -45,14 +45,18 @@ pub spec fn follows_every_run<Role: Name, Label: Name>(
   every run: Run<Role, Label> { follows(flow, role, states, run.messages) }
 }
 
-// If the graph allows the run, the machine accepts the role's part of it.
+// If the graph allows the run, the machine accepts the role's part of it. Whatever it would accept
+// next suits the node that the run leads to.
 pub spec fn follows<Role: Name, Label: Name>(
   flow: Flow<Role, Label>,
   role: Role,
   states: [State<Role, Label>],
   run: [Message<Role, Label>],
 ) -> Bool {
-  flow.after(start, run) is none or state_after(states, events_of(role, run)) is not none
+  node = flow.after(start, run) else return true
+  state_after(states, events_of(role, run)) is some(id)
+    and id < states.size
+    and every event, _ in states[id] { conflict.suits(flow, role, node, event) }
 }
 
 data Arrival<Role, Label> { from: StateId, event: Event<Role, Label> }
@@ -83,7 +87,7 @@ fn Found.transitions(
   var state: State<Role, Label> = Map()
   groups = view.by_event(flow, role, @next_edges.key_at(id))
   for event, edges in groups {
-    invariant every _, next in state { next < @next_edges.size }
+    invariant every done, next in state { next < @next_edges.size and groups.has(done) }
     invariant every done, group in groups {
       _rest.has(done)
         or (state.get(done) is some(next)

@@ -19,8 +19,16 @@ spec fn covers<Role: Name, Label: Name>(
   node: NodeId,
 ) -> Bool {
   any seen: View {
-    seen.visible == next_edges and seen.nodes.has(node) and seen.is_closed(flow, role)
+    seen.visible == next_edges and seen.nodes.has(node) and is_checked(flow, role, seen)
   }
+}
+
+spec fn is_checked<Role: Name, Label: Name>(
+  flow: Flow<Role, Label>,
+  role: Role,
+  seen: View,
+) -> Bool {
+  seen.is_closed(flow, role) and seen.is_sound(flow, role) and conflict.is_settled(flow, role, seen)
 }
 
 spec fn Found.tracks_target(
@@ -33,11 +41,12 @@ spec fn Found.tracks_target(
   edge < flow.edges.size and @tracks(flow, role, state, flow.edges[edge].target)
 }
 
-// The remembered answers are right.
+// No state has a conflict, and the remembered answers are right.
 spec fn Found.is_sound(self, flow: Flow<Role, Label>, role: Role) -> Bool {
-  every seeds, state in @by_seeds {
-    state < @next_edges.size and every seed in seeds { @tracks(flow, role, state, seed) }
-  }
+  (every edges in @next_edges { conflict.agree(flow, role, edges) })
+    and every seeds, state in @by_seeds {
+      state < @next_edges.size and every seed in seeds { @tracks(flow, role, state, seed) }
+    }
 }
 
 // States keep their numbers as more are found.
@@ -47,7 +56,8 @@ spec fn Found.extends(self, before: Found<Role, Label>) -> Bool {
   }
 }
 
-// Each of a state's edges has a transition, to a state that tracks where the edge leads.
+// Each of a state's edges has a transition, to a state that tracks where the edge leads. It has no
+// others.
 spec fn Found.is_complete(
   self,
   flow: Flow<Role, Label>,
@@ -56,13 +66,66 @@ spec fn Found.is_complete(
   state: State<Role, Label>,
 ) -> Bool {
   id < @next_edges.size
-    and (every _, next in state { next < @next_edges.size })
+    and (every event, next in state {
+      next < @next_edges.size and any edge in @next_edges.key_at(id) {
+        edge < flow.edges.size and view.event_of(role, flow.edges[edge].message) == event
+      }
+    })
     and every edge in @next_edges.key_at(id) {
       edge < flow.edges.size
         and view.event_of(role, flow.edges[edge].message) is some(event)
         and state.get(event) is some(next)
         and @tracks_target(flow, role, next, edge)
     }
+}
+
+proof fn run_is_followed<Role: Name, Label: Name>(
+  flow: Flow<Role, Label>,
+  role: Role,
+  found: Found<Role, Label>,
+  states: [State<Role, Label>],
+  run: [Message<Role, Label>],
+) {
+  require states.size == found.next_edges.size, found.tracks(flow, role, 0, start)
+  require found.is_sound(flow, role)
+  require every id, state in states { found.is_complete(flow, role, id, state) }
+  claim follows(flow, role, states, run)
+
+  run_is_tracked(flow, role, found, states, run)
+  node = flow.after(start, run) else return
+  id = state_after(states, events_of(role, run)) else return
+  prove found.is_complete(flow, role, id, states[id])
+  prove every edge in found.next_edges.key_at(id) {
+    edge < flow.edges.size
+      and view.event_of(role, flow.edges[edge].message) is some(event)
+      and conflict.suits(flow, role, node, event)
+  } by {
+    covered_node_is_suited(flow, role, found.next_edges.key_at(id), node, edge)
+  }
+}
+
+proof fn covered_node_is_suited<Role: Name, Label: Name>(
+  flow: Flow<Role, Label>,
+  role: Role,
+  next_edges: List<EdgeId>,
+  node: NodeId,
+  edge: EdgeId,
+) {
+  require covers(flow, role, next_edges, node),
+    conflict.agree(flow, role, next_edges),
+    next_edges.has(edge)
+  claim edge < flow.edges.size
+    and view.event_of(role, flow.edges[edge].message) is some(event)
+    and conflict.suits(flow, role, node, event)
+
+  prove every seen: View {
+    if seen.visible == next_edges and seen.nodes.has(node) and is_checked(flow, role, seen) {
+      view.event_of(role, flow.edges[edge].message) is some(event)
+        and conflict.suits(flow, role, node, event)
+    }
+  } by {
+    conflict.event_suits(flow, role, seen, node, edge)
+  }
 }
 
 proof fn run_is_tracked<Role: Name, Label: Name>(
