@@ -4,9 +4,11 @@ pub module
 
 part proofs/conversation
 
+import ./conflict
 import ./description
 import ./flow { Flow, start }
 import ./machine
+import ./network
 import ./projection
 import ./runs { Run, events_of }
 import ./unseen_choice
@@ -80,6 +82,11 @@ pub fn project<Role: Name, Label: Name>(steps: [Step<Role, Label>]) -> Protocol<
     }
   }
 
+  // Participants who follow their machines read nothing unexpected, and do nothing else.
+  claim if succeeds {
+    network.has_no_surprises(result) and network.keeps_to(result, steps)
+  }
+
   graph = flow.build(steps) catch e { fail :malformed(e) }
   roles = graph.roles()
   machines = roles.map(role => Frozen.of(projection.machine_for(graph, role))) catch e {
@@ -96,6 +103,7 @@ pub fn project<Role: Name, Label: Name>(steps: [Step<Role, Label>]) -> Protocol<
     run_is_accepted(graph, protocol, role, run.messages)
   }
 
+  proof network.projection_is_safe(steps, graph, protocol)
   protocol
 }
 

@@ -19,23 +19,9 @@ pub fn replay<Role: Name, Label: Name>(
   for done, event in events {
     invariant protocol.machine_of(role) is some(own) and monitor.is_after(own, events[..done])
 
-    proof protocol_accepts_prefix(protocol, role, events, done + 1)
+    proof conversation.prefix_is_accepted(protocol, role, events[..done + 1], events)
     monitor.step(event)
   }
 
   monitor
-}
-
-proof fn protocol_accepts_prefix<Role: Name, Label: Name>(
-  protocol: Protocol<Role, Label>,
-  role: Role,
-  events: [Event<Role, Label>],
-  size: Int,
-) {
-  require 0 <= size <= events.size
-  claim if protocol.accepts(role, events) { protocol.accepts(role, events[..size]) }
-
-  if size < events.size {
-    protocol_accepts_prefix(protocol, role, events[..events.size - 1], size)
-  }
 }
