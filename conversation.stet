@@ -82,9 +82,14 @@ pub fn project<Role: Name, Label: Name>(steps: [Step<Role, Label>]) -> Protocol<
     }
   }
 
-  // Participants who follow their machines read nothing unexpected, and do nothing else.
+  // Participants who follow their machines read nothing unexpected, keep to the description, and
+  // never get stuck.
   claim if succeeds {
     network.has_no_surprises(result) and network.keeps_to(result, steps)
+  }
+
+  claim if succeeds {
+    network.never_deadlocks(result) and network.never_sticks(result)
   }
 
   graph = flow.build(steps) catch e { fail :malformed(e) }
@@ -104,6 +109,7 @@ pub fn project<Role: Name, Label: Name>(steps: [Step<Role, Label>]) -> Protocol<
   }
 
   proof network.projection_is_safe(steps, graph, protocol)
+  proof network.projection_never_sticks(graph, protocol)
   protocol
 }
 

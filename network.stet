@@ -1,6 +1,6 @@
 // Participants who follow their machines, each at its own pace, with a queue from each to each.
 // Only claims use this. There's no limit on the roles, the queues or the number of moves.
-part proofs/queues, proofs/fitting
+part proofs/queues, proofs/fitting, proofs/progress
 
 import ./conflict { suits }
 import ./conversation { Protocol }
@@ -16,6 +16,26 @@ pub spec fn has_no_surprises<Role: Name, Label: Name>(protocol: Protocol<Role, L
   every past: Execution<Role, Label> {
     every role: Role {
       if is_execution(protocol, past.moves) { protocol.accepts(role, history(role, past.moves)) }
+    }
+  }
+}
+
+// If nobody can move, everyone has finished and every message has been read.
+pub spec fn never_deadlocks<Role: Name, Label: Name>(protocol: Protocol<Role, Label>) -> Bool {
+  every past: Execution<Role, Label> {
+    every role: Role {
+      if is_execution(protocol, past.moves) and is_at_rest(protocol, past.moves) {
+        is_finished(protocol, past.moves, role) and is_all_read(past.moves)
+      }
+    }
+  }
+}
+
+// Nor is one role or one message left behind while the others carry on.
+pub spec fn never_sticks<Role: Name, Label: Name>(protocol: Protocol<Role, Label>) -> Bool {
+  every past: Execution<Role, Label> {
+    every role: Role {
+      if is_execution(protocol, past.moves) { can_go_on(protocol, past.moves, role) }
     }
   }
 }
@@ -40,6 +60,50 @@ pub spec fn fits<Role: Name, Label: Name>(
   run: [Message<Role, Label>],
 ) -> Bool {
   every role: Role { history(role, moves).is_prefix_of(events_of(role, run)) }
+}
+
+// There's a way to go on in which every message is read, and the role moves again unless it has
+// finished.
+pub spec fn can_go_on<Role: Name, Label: Name>(
+  protocol: Protocol<Role, Label>,
+  past: [Move<Role, Label>],
+  role: Role,
+) -> Bool {
+  any future: Execution<Role, Label> {
+    continues(protocol, past, future.moves)
+      and is_all_read(future.moves)
+      and (is_finished(protocol, past, role)
+        or history(role, future.moves).size > history(role, past).size)
+  }
+}
+
+pub spec fn continues<Role: Name, Label: Name>(
+  protocol: Protocol<Role, Label>,
+  past: [Move<Role, Label>],
+  future: [Move<Role, Label>],
+) -> Bool {
+  past.is_prefix_of(future) and is_execution(protocol, future)
+}
+
+pub spec fn is_at_rest<Role: Name, Label: Name>(
+  protocol: Protocol<Role, Label>,
+  past: [Move<Role, Label>],
+) -> Bool {
+  every move: Move<Role, Label> { not may_make(protocol, past, move) }
+}
+
+pub spec fn is_finished<Role: Name, Label: Name>(
+  protocol: Protocol<Role, Label>,
+  past: [Move<Role, Label>],
+  role: Role,
+) -> Bool {
+  every event: Event<Role, Label> { not protocol.accepts(role, history(role, past) + [event]) }
+}
+
+pub spec fn is_all_read<Role: Name, Label: Name>(moves: [Move<Role, Label>]) -> Bool {
+  every from: Role {
+    every to: Role { first_unread(from, to, moves) is none }
+  }
 }
 
 pub spec data Move<Role, Label> { role: Role, event: Event<Role, Label> }

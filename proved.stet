@@ -15,6 +15,19 @@ pub fn replay<Role: Name, Label: Name>(
     }
   }
 
+  // These are how the participants in network.stet know whom to read from, and when to stop.
+  claim if succeeds {
+    every peer: Role {
+      result.waiting_for().has(peer)
+        == any label: Label { protocol.accepts(role, events + [:receive(peer, label)]) }
+    }
+  }
+
+  claim if succeeds {
+    result.is_finished()
+      == every event: Event<Role, Label> { not protocol.accepts(role, events + [event]) }
+  }
+
   var monitor = protocol.monitor(role)
   for done, event in events {
     invariant protocol.machine_of(role) is some(own) and monitor.is_after(own, events[..done])
