@@ -50,6 +50,34 @@ pub spec fn is_needed<Role: Name, Label: Name>(
   }
 }
 
+// Both futures are possible in this view, and they call for different things.
+pub spec fn is_real<Role: Name, Label: Name>(
+  flow: Flow<Role, Label>,
+  role: Role,
+  seen: View,
+  conflict: Conflict,
+) -> Bool {
+  are_distinct(flow, seen.visible, conflict)
+    or (conflict is (:event_at(edge), :finished_at(node))
+      and seen.visible.has(edge)
+      and seen.nodes.has(node)
+      and not is_needed(flow, role, node))
+}
+
+// The futures are two of the edges, with different messages.
+pub spec fn are_distinct<Role: Name, Label: Name>(
+  flow: Flow<Role, Label>,
+  edges: [EdgeId],
+  conflict: Conflict,
+) -> Bool {
+  conflict is (:event_at(one), :event_at(other))
+    and edges.has(one)
+    and edges.has(other)
+    and one < flow.edges.size
+    and other < flow.edges.size
+    and flow.edges[one].message != flow.edges[other].message
+}
+
 // Looks for a conflict among the edges that could be a role's next event.
 pub fn among<Role: Name, Label: Name>(
   flow: Flow<Role, Label>,
@@ -57,6 +85,7 @@ pub fn among<Role: Name, Label: Name>(
   next_edges: [EdgeId],
 ) -> Conflict? {
   claim if result is none { agree(flow, role, next_edges) }
+  claim if result is some(conflict) { are_distinct(flow, next_edges, conflict) }
 
   doubt_about_turn(flow, role, next_edges) else doubt_about_sender(flow, next_edges)
 }
@@ -69,6 +98,7 @@ pub fn within_view<Role: Name, Label: Name>(
 ) -> Conflict? {
   proved require seen.is_closed(flow, role) and seen.is_sound(flow, role)
   claim if result is none { is_settled(flow, role, seen) }
+  claim if result is some(conflict) { is_real(flow, role, seen, conflict) }
 
   if seen.visible.is_empty() { return none }
   doubt_about_finishing(flow, role, seen) else doubt_about_send(flow, role, seen)
@@ -84,6 +114,7 @@ fn doubt_about_finishing<Role: Name, Label: Name>(
   proved require seen.is_closed(flow, role) and seen.is_sound(flow, role)
 
   node = try seen.node_cut_off_from(flow, proof_only(role), seen.visible)
+  proof cut_off_is_not_needed(flow, role, seen, node)
   (:event_at(seen.visible[0]), :finished_at(node))
 }
 
@@ -105,6 +136,8 @@ fn doubt_about_send<Role: Name, Label: Name>(
   seen: View,
 ) -> Conflict? {
   proved require seen.is_closed(flow, role) and seen.is_sound(flow, role)
+  proved require every node, _ in seen.nodes { reaches(flow, role, node, seen.visible) }
+  claim if result is some(conflict) { are_distinct(flow, seen.visible, conflict) }
   claim if result is none {
     every edge in seen.visible { is_safe_to_send(flow, role, seen, edge) }
   }
@@ -119,7 +152,10 @@ fn doubt_about_send<Role: Name, Label: Name>(
 
     if event is :send(_, _)
         and seen.node_cut_off_from(flow, proof_only(role), edges) is some(node) {
-      instead = view.look(flow, role, [node]).visible.first() else panic("the role is needed there")
+      there = view.look(flow, role, [node])
+      proof view.inner_view(flow, role, seen, node, there)
+      instead = there.visible.first() else panic("the role is needed there")
+      prove not edges.has(instead)
       return (:event_at(edges[0]), :event_at(instead))
     }
   }
@@ -132,6 +168,7 @@ fn doubt_about_sender<Role: Name, Label: Name>(
   flow: Flow<Role, Label>,
   next_edges: [EdgeId],
 ) -> Conflict? {
+  claim if result is some(conflict) { are_distinct(flow, next_edges, conflict) }
   claim if result is none {
     every awaited in next_edges { is_safe_to_await(flow, next_edges, awaited) }
   }

@@ -133,3 +133,21 @@ proof fn sender_goes_first<Role: Name, Label: Name>(
 
   if run.size > 0 { sender_goes_first(flow, role, id, run[..run.size - 1]) }
 }
+
+proof fn cut_off_is_not_needed<Role: Name, Label: Name>(
+  flow: Flow<Role, Label>,
+  role: Role,
+  seen: View,
+  node: NodeId,
+) {
+  require seen.is_closed(flow, role),
+    seen.nodes.has(node),
+    not reaches(flow, role, node, seen.visible)
+  claim not is_needed(flow, role, node)
+
+  prove every run: Run<Role, Label> {
+    if flow.after(node, run.messages) is not none { events_of(role, run.messages).is_empty() }
+  } by {
+    view.sees_nothing(flow, role, seen, node, run.messages)
+  }
+}

@@ -203,3 +203,70 @@ proof fn is_cut_off<Role: Name, Label: Name>(
     hidden_run_stays(flow, role, view, leading, from, run.messages)
   }
 }
+
+proof fn stays_in_view<Role: Name, Label: Name>(
+  flow: Flow<Role, Label>,
+  role: Role,
+  view: View,
+  from: NodeId,
+  to: NodeId,
+) {
+  require view.is_closed(flow, role), view.nodes.has(from), leads(flow, role, from, [], to)
+  claim view.nodes.has(to)
+
+  prove every run: Run<Role, Label> {
+    if flow.after(from, run.messages) == to and events_of(role, run.messages).is_empty() {
+      view.nodes.has(to)
+    }
+  } by {
+    hidden_run_stays(flow, role, view, Set<NodeId>(), from, run.messages)
+  }
+}
+
+// The view from one node of a larger view has some of that one's edges.
+pub proof fn inner_view<Role: Name, Label: Name>(
+  flow: Flow<Role, Label>,
+  role: Role,
+  outer: View,
+  node: NodeId,
+  inner: View,
+) {
+  require outer.is_closed(flow, role), outer.is_sound(flow, role), outer.nodes.has(node)
+  require inner.is_closed(flow, role), inner.is_sound(flow, role), inner.nodes.has(node)
+  require every other, _ in inner.nodes { leads(flow, role, node, [], other) }
+  claim every edge in inner.visible { outer.visible.has(edge) }
+  claim if reaches(flow, role, node, outer.visible) { inner.visible.size > 0 }
+
+  prove every edge in inner.visible { outer.visible.has(edge) } by {
+    stays_in_view(flow, role, outer, node, flow.edges[edge].source)
+    prove outer.has_edge(flow, role, edge)
+  }
+
+  goal = outer.visible.first_where(edge => leads(flow, role, node, [], flow.edges[edge].source))
+    else return
+  stays_in_view(flow, role, inner, node, flow.edges[goal].source)
+  prove inner.has_edge(flow, role, goal)
+}
+
+pub proof fn sees_nothing<Role: Name, Label: Name>(
+  flow: Flow<Role, Label>,
+  role: Role,
+  view: View,
+  from: NodeId,
+  run: [Message<Role, Label>],
+) {
+  require view.is_closed(flow, role),
+    view.nodes.has(from),
+    not reaches(flow, role, from, view.visible)
+  claim if flow.after(from, run) is not none { events_of(role, run).is_empty() }
+
+  last = run.last() else return
+  earlier = run[..run.size - 1]
+  sees_nothing(flow, role, view, from, earlier)
+  source = flow.after(from, earlier) else return
+  target = flow.next(source, last) else return
+  id = flow.edges.find(Edge { source, message: last, target }) else return
+  run_leads(flow, role, from, Run { messages: earlier })
+  stays_in_view(flow, role, view, from, source)
+  prove view.has_edge(flow, role, id)
+}
