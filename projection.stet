@@ -9,18 +9,20 @@ import ./flow { Edge, EdgeId, Flow, NodeId, start }
 import ./machine { Event, Machine, State, StateId, state_after }
 import ./runs { Run, events_of }
 import ./unseen_choice
-import ./view { View }
+import ./view { View, leads }
 
 // Fails if the role would have to act on a choice that it wasn't told about.
 pub fn machine_for<Role: Name, Label: Name>(
   flow: Flow<Role, Label>,
   role: Role,
 ) -> Machine<Role, Label> {
+  proved require start < flow.nodes.size
   claim if succeeds {
     result.role == role and follows_every_run(flow, role, result.states)
   }
 
   var found = Found<Role, Label> {}, states = List<State<Role, Label>>()
+  proof view.stays(flow, role, start)
   _ = found.state_at(flow, role, [start], none)
   while states.size < found.next_edges.size {
     // The first state tracks the start, and no state that's done lacks a transition.
@@ -69,9 +71,16 @@ type Found<Role: Name, Label: Name> {
   // How each state was first reached. The first has no arrival.
   arrivals: List<Arrival<Role, Label>?> = [],
 
+  // For the proof: the role's events up to each of those arrivals.
+  histories: ProofOnly<List<List<Event<Role, Label>>>> = proof_only([]),
+
   // Saves looking from the same nodes twice.
   by_seeds: Map<List<NodeId>, StateId> = Map(),
 }
+  claim @arrivals.size == @next_edges.size and @histories.size == @next_edges.size
+  claim every id, arrival in @arrivals {
+    is_before(arrival, id) and @histories[id] == history_of(@histories, arrival)
+  }
 
 // Works out where each of a state's events leads, which may find more states.
 fn Found.transitions(
@@ -94,6 +103,12 @@ fn Found.transitions(
           and every edge in group { @tracks_target(flow, role, next, edge) })
     }
 
+    prove every edge in edges {
+      leads(flow, role, start, @histories[id] + [event], flow.edges[edge].target)
+    } by {
+      view.then_edge(flow, role, start, @histories[id], edge)
+    }
+
     state[event] = @state_at(flow, role, targets(flow, edges), Arrival { from: id, event })
   }
 
@@ -108,7 +123,11 @@ fn Found.state_at(
   seeds: [NodeId],
   take arrival: Arrival<Role, Label>?,
 ) -> StateId {
-  proved require @is_sound(flow, role)
+  proved require @is_sound(flow, role) and is_before(arrival, @next_edges.size)
+  proved require every seed in seeds {
+    leads(flow, role, start, history_of(@histories, arrival), seed)
+  }
+
   claim @is_sound(flow, role) and @extends(old self)
   claim if succeeds {
     result < @next_edges.size and every seed in seeds { @tracks(flow, role, result, seed) }
@@ -119,6 +138,13 @@ fn Found.state_at(
   if @by_seeds.get(seeds) is some(state) { return state }
 
   seen = view.look(flow, role, seeds)
+  spec history = history_of(@histories, arrival)
+  prove every node, _ in seen.nodes { leads(flow, role, start, history, node) } by {
+    if seeds.first_where(each => leads(flow, role, each, [], node)) is some(seed) {
+      view.leads_on(flow, role, start, history, seed, [], node)
+    }
+  }
+
   known = @next_edges.position(seen.visible)
 
   // A view is checked even if its state is known, since its nodes may not be the first view's.
@@ -129,15 +155,27 @@ fn Found.state_at(
   }
 
   state = known else @next_edges.size
-  if @next_edges.add(seen.visible) { @arrivals.push(arrival) }
+  if @next_edges.add(seen.visible) {
+    @arrivals.push(arrival)
+    @histories = proof_only(@histories + [history])
+  }
+
   @by_seeds[seeds] = state
   state
 }
 
 // Returns the role's events from the start up to an arrival.
 fn Found.history(self, take arrival: Arrival<Role, Label>?) -> List<Event<Role, Label>> {
+  proved require is_before(arrival, @arrivals.size)
+  claim result == history_of(@histories, arrival)
+
   var events = List<Event<Role, Label>>(), last = arrival
   while last is some(step) {
+    invariant is_before(last, @arrivals.size)
+    invariant history_of(@histories, last) + events.reversed()
+      == history_of(@histories, old arrival)
+    decreases if last is some(earlier) { earlier.from + 1 } else { 0 }
+
     events.push(step.event)
     last = @arrivals[step.from]
   }
@@ -149,6 +187,10 @@ fn Found.history(self, take arrival: Arrival<Role, Label>?) -> List<Event<Role, 
 fn targets<Role: Name, Label: Name>(flow: Flow<Role, Label>, edges: [EdgeId]) -> List<NodeId> {
   claim every edge in edges {
     edge < flow.edges.size and result.has(flow.edges[edge].target)
+  }
+
+  claim every node in result {
+    any edge in edges { flow.edges[edge].target == node }
   }
 
   var nodes = edges.map(edge => flow.edges[edge].target)

@@ -1,9 +1,12 @@
 // Traces a role's conflict back to the choice that caused it, for the description's author.
-import ./conflict { Conflict, Future }
+part proofs/unseen_choice
+
+import ./conflict { Conflict, Future, is_needed }
 import ./description { Message, Name, Place }
-import ./flow { EdgeId, Flow, NodeId, start }
+import ./flow { Edge, EdgeId, Flow, NodeId, start }
 import ./machine { Event }
-import ./view
+import ./runs { Run, events_of }
+import ./view { leads }
 
 // A role would have to act on a choice that it wasn't told about.
 pub data UnseenChoice<Role, Label> {
@@ -53,13 +56,24 @@ pub fn explain<Role: Name, Label: Name>(
   history: [Event<Role, Label>],
   conflict: Conflict,
 ) -> UnseenChoice<Role, Label> {
-  runs = runs_that_look_like(flow, role, history)
-  one = runs.path_to(flow, conflict.0)
-  other = runs.path_to(flow, conflict.1)
+  proved require start < flow.nodes.size and can_explain(flow, role, history, conflict)
+  claim never panics
+  claim terminates
+
+  paths = runs_that_look_like(flow, role, history)
+  one = paths.path_to(flow, proof_only(role), proof_only(history), conflict.0)
+  other = paths.path_to(flow, proof_only(role), proof_only(history), conflict.1)
 
   // Neither path is the start of the other, or the two futures wouldn't conflict.
+  proof paths_part(flow, role, history, conflict, one, other)
   var fork: Size = 0
-  while one[fork] == other[fork] { fork += 1 }
+  while one[fork] == other[fork] {
+    invariant fork < one.size and fork < other.size and one[..fork] == other[..fork]
+    decreases one.size - fork
+
+    prove one[..fork + 1] == other[..fork + 1]
+    fork += 1
+  }
 
   a = alternative(flow, role, one, fork, conflict.0)
   b = alternative(flow, role, other, fork, conflict.1)
@@ -105,11 +119,39 @@ fn runs_that_look_like<Role: Name, Label: Name>(
   role: Role,
   history: [Event<Role, Label>],
 ) -> Runs {
+  proved require start < flow.nodes.size
+  claim result.events == history.size and is_tree(flow, role, history, result.arrivals)
+  claim every node: NodeId {
+    if leads(flow, role, start, history, node) {
+      result.arrivals.has(Point { node, events: history.size })
+    }
+  }
+
   var arrivals = Map<Point, (Point, EdgeId)?>(), done = 0
   arrivals[Point { node: start, events: 0 }] = none
   while done < arrivals.size {
+    invariant arrivals.has(Point { node: start, events: 0 })
+      and is_tree(flow, role, history, arrivals)
+    invariant every i in 0..done {
+      has_exits_of(flow, role, history, arrivals, arrivals.key_at(i))
+    }
+
+    decreases all_points(flow.nodes.size, history.size).size - done
+
+    proof few_points(flow, role, history, arrivals)
     here = arrivals.key_at(done)
-    for exit in flow.nodes[here.node].exits {
+    for at, exit in flow.nodes[here.node].exits {
+      invariant done < arrivals.size and arrivals.key_at(done) == here
+      invariant arrivals.has(Point { node: start, events: 0 })
+        and is_tree(flow, role, history, arrivals)
+      invariant every i in 0..done {
+        has_exits_of(flow, role, history, arrivals, arrivals.key_at(i))
+      }
+
+      invariant every i in 0..at {
+        has_exit(flow, role, history, arrivals, here, flow.nodes[here.node].exits[i])
+      }
+
       edge = flow.edges[exit]
       var there = Point { ..here, node: edge.target }
       if view.event_of(role, edge.message) is some(event) {
@@ -123,6 +165,15 @@ fn runs_that_look_like<Role: Name, Label: Name>(
     done += 1
   }
 
+  prove every point, _ in arrivals { has_exits_of(flow, role, history, arrivals, point) }
+  prove every run: Run<Role, Label> {
+    if flow.after(start, run.messages) is some(node) and events_of(role, run.messages) == history {
+      arrivals.has(Point { node, events: history.size })
+    }
+  } by {
+    search_covers_run(flow, role, history, arrivals, run.messages)
+  }
+
   Runs { arrivals, events: history.size }
 }
 
@@ -130,8 +181,15 @@ fn runs_that_look_like<Role: Name, Label: Name>(
 fn Runs.path_to<Role: Name, Label: Name>(
   self,
   flow: Flow<Role, Label>,
+  role: ProofOnly<Role>,
+  history: ProofOnly<List<Event<Role, Label>>>,
   future: Future,
 ) -> List<EdgeId> {
+  proved require @events == history.size and is_tree(flow, role, history, @arrivals)
+  proved require node_of(flow, future) is some(last)
+    and @arrivals.has(Point { node: last, events: @events })
+  claim is_path_to(flow, role, history, future, result)
+
   var path = List<EdgeId>()
   node = match future {
     :event_at(edge) => {
@@ -141,9 +199,21 @@ fn Runs.path_to<Role: Name, Label: Name>(
     :finished_at(end) => end
   }
 
+  spec last_edge = path
+  spec own = path.size
+  spec var walked: [EdgeId] = []
   var point = Point { node, events: @events }
   while @arrivals[point] is some((before, edge)) {
+    invariant @arrivals.has(point) and walked.size + own == path.size
+    invariant path.reversed()[..walked.size] == walked and path[..own] == last_edge
+    invariant every id in path { id < flow.edges.size }
+    invariant flow.after(point.node, messages(flow, walked)) == node
+    invariant history[..point.events] + events_of(role, messages(flow, walked)) == history
+    decreases @arrivals.position(point) else 0
+
+    proof step_back(flow, role, history, before, edge, point, walked)
     path.push(edge)
+    spec walked = [edge] + walked
     point = before
   }
 

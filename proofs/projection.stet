@@ -41,19 +41,43 @@ spec fn Found.tracks_target(
   edge < flow.edges.size and @tracks(flow, role, state, flow.edges[edge].target)
 }
 
-// No state has a conflict, and the remembered answers are right.
+// No state has a conflict, each one's edges can follow its history, and the remembered answers are
+// right.
 spec fn Found.is_sound(self, flow: Flow<Role, Label>, role: Role) -> Bool {
-  (every edges in @next_edges { conflict.agree(flow, role, edges) })
+  start < flow.nodes.size
+    and (every edges in @next_edges { conflict.agree(flow, role, edges) })
+    and (every id, history in @histories {
+      every edge in @next_edges.key_at(id) {
+        edge < flow.edges.size
+          and flow.edges[edge].message.involves(role)
+          and leads(flow, role, start, history, flow.edges[edge].source)
+      }
+    })
     and every seeds, state in @by_seeds {
       state < @next_edges.size and every seed in seeds { @tracks(flow, role, state, seed) }
     }
 }
 
+spec fn is_before<Role: Name, Label: Name>(arrival: Arrival<Role, Label>?, id: Int) -> Bool {
+  if arrival is some(step) { step.from < id } else { true }
+}
+
+spec fn history_of<Role: Name, Label: Name>(
+  histories: [[Event<Role, Label>]],
+  arrival: Arrival<Role, Label>?,
+) -> [Event<Role, Label>] {
+  require is_before(arrival, histories.size)
+
+  if arrival is some(step) { histories[step.from] + [step.event] } else { [] }
+}
+
 // States keep their numbers as more are found.
 spec fn Found.extends(self, before: Found<Role, Label>) -> Bool {
-  before.next_edges.size <= @next_edges.size and every id in 0..before.next_edges.size {
-    identical(@next_edges.key_at(id), before.next_edges.key_at(id))
-  }
+  before.histories.is_prefix_of(@histories)
+    and before.next_edges.size <= @next_edges.size
+    and every id in 0..before.next_edges.size {
+      identical(@next_edges.key_at(id), before.next_edges.key_at(id))
+    }
 }
 
 // Each of a state's edges has a transition, to a state that tracks where the edge leads. It has no
