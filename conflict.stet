@@ -84,6 +84,9 @@ pub fn among<Role: Name, Label: Name>(
   role: Role,
   next_edges: [EdgeId],
 ) -> Conflict? {
+  proved require every edge in next_edges { edge < flow.edges.size }
+  claim never panics
+  claim terminates
   claim if result is none { agree(flow, role, next_edges) }
   claim if result is some(conflict) { are_distinct(flow, next_edges, conflict) }
 
@@ -97,6 +100,8 @@ pub fn within_view<Role: Name, Label: Name>(
   seen: View,
 ) -> Conflict? {
   proved require seen.is_closed(flow, role) and seen.is_sound(flow, role)
+  claim never panics
+  claim terminates
   claim if result is none { is_settled(flow, role, seen) }
   claim if result is some(conflict) { is_real(flow, role, seen, conflict) }
 
@@ -137,6 +142,8 @@ fn doubt_about_send<Role: Name, Label: Name>(
 ) -> Conflict? {
   proved require seen.is_closed(flow, role) and seen.is_sound(flow, role)
   proved require every node, _ in seen.nodes { reaches(flow, role, node, seen.visible) }
+  claim never panics
+  claim terminates
   claim if result is some(conflict) { are_distinct(flow, seen.visible, conflict) }
   claim if result is none {
     every edge in seen.visible { is_safe_to_send(flow, role, seen, edge) }
@@ -168,6 +175,9 @@ fn doubt_about_sender<Role: Name, Label: Name>(
   flow: Flow<Role, Label>,
   next_edges: [EdgeId],
 ) -> Conflict? {
+  proved require every edge in next_edges { edge < flow.edges.size }
+  claim never panics
+  claim terminates
   claim if result is some(conflict) { are_distinct(flow, next_edges, conflict) }
   claim if result is none {
     every awaited in next_edges { is_safe_to_await(flow, next_edges, awaited) }

@@ -73,6 +73,10 @@ UnknownRole<Role: Shown> is Shown {
 // Checks a description, and derives each role's machine from it.
 pub fn project<Role: Name, Label: Name>(steps: [Step<Role, Label>]) -> Protocol<Role, Label>
     fails Rejection<Role, Label> {
+  // It ends with a protocol or a rejection, unless the steps are nested too deeply for the stack.
+  claim never panics except ["deep recursion"]
+  claim terminates
+
   // Every role accepts its part of every run that the description allows, however long.
   claim if succeeds {
     every run: Run<Role, Label> {

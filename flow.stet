@@ -81,6 +81,14 @@ pub fn build<Role: Name, Label: Name>(steps: [Step<Role, Label>]) -> Flow<Role, 
   take builder.flow
 }
 
+// A search that visits each node once has only so many to visit.
+pub proof fn Flow.has_few_nodes(self, nodes: [NodeId]) {
+  require nodes.all_distinct(node => node), every node in nodes { node < @nodes.size }
+  claim nodes.size <= @nodes.size
+
+  pigeonhole_in_range(nodes, node => Int(node), 0, @nodes.size)
+}
+
 // The graph allows exactly the runs that the description does.
 pub spec fn Flow.has_runs_of(self, steps: [Step<Role, Label>]) -> Bool {
   every run: Run<Role, Label> {

@@ -17,6 +17,9 @@ pub fn find_rival<Role: Name, Label: Name>(
   awaited: EdgeId,
   rivals: Set<Role>,
 ) -> Role? {
+  proved require awaited < flow.edges.size
+  claim never panics
+  claim terminates
   claim if result is some(rival) { rivals.has(rival) }
   claim if result is none {
     awaited < flow.edges.size
@@ -33,7 +36,18 @@ pub fn find_rival<Role: Name, Label: Name>(
       pending.has(edge.source) or is_handled(held_up, role, rivals, edge)
     }
 
+    // A node is only queued if it's new, or if fewer roles are held up there.
+    invariant every id, _ in held_up { id < flow.nodes.size }
+    invariant every id in pending { held_up.has(id) }
+    decreases (flow.nodes.size - held_up.size, total_held(held_up) + pending.size)
+
+    spec reached = held_up.size
+    spec work = total_held(held_up) + pending.size
     for at, exit in flow.nodes[node].exits {
+      invariant held_up.has(node) and every id, _ in held_up { id < flow.nodes.size }
+      invariant every id in pending { held_up.has(id) }
+      invariant held_up.size > reached
+        or (held_up.size == reached and total_held(held_up) + pending.size <= work)
       invariant held_up.get(first) is some(held) and every who in held { who == role }
       invariant every id, edge in flow.edges {
         pending.has(edge.source)
@@ -52,6 +66,8 @@ pub fn find_rival<Role: Name, Label: Name>(
       if waiting.has_all(rivals) { continue }
       if narrow(edit held_up, edge.target, waiting) { pending.push_back(edge.target) }
     }
+
+    proof flow.has_few_nodes(held_up.keys())
   }
 
   prove every rival in rivals { cannot_overtake(flow, flow.edges[awaited], rival) } by {
@@ -108,6 +124,12 @@ fn narrow<Role: Name>(
   node: NodeId,
   take waiting: Set<Role>,
 ) -> Bool {
+  claim held_up.size == old held_up.size + if (old held_up).has(node) { 0 } else { 1 }
+  claim if (old held_up).has(node) {
+    total_held(held_up) + (if result { 1 } else { 0 }) <= total_held(old held_up)
+  }
+
+  claim result or (old held_up).has(node)
   claim held_up.get(node) is some(known) and waiting.has_all(known)
   claim if (old held_up).get(node) is some(known) { known.has_all(held_up[node]) }
   claim result or ((old held_up).get(node) is some(known) and held_up[node].has_all(known))

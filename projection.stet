@@ -17,6 +17,8 @@ pub fn machine_for<Role: Name, Label: Name>(
   role: Role,
 ) -> Machine<Role, Label> {
   proved require start < flow.nodes.size
+  claim never panics
+  claim terminates
   claim if succeeds {
     result.role == role and follows_every_run(flow, role, result.states)
   }
@@ -29,6 +31,10 @@ pub fn machine_for<Role: Name, Label: Name>(
     invariant found.tracks(flow, role, 0, start)
       and every id, state in states { found.is_complete(flow, role, id, state) }
 
+    // Each state comes from a different set of seeds.
+    decreases node_sets(flow.nodes.size).size - states.size
+
+    proof few_states(flow, role, found)
     states.push(found.transitions(flow, role, states.size))
   }
 
@@ -78,6 +84,7 @@ type Found<Role: Name, Label: Name> {
   by_seeds: Map<List<NodeId>, StateId> = Map(),
 }
   claim @arrivals.size == @next_edges.size and @histories.size == @next_edges.size
+  claim @next_edges.size <= @by_seeds.size
   claim every id, arrival in @arrivals {
     is_before(arrival, id) and @histories[id] == history_of(@histories, arrival)
   }
@@ -90,6 +97,8 @@ fn Found.transitions(
   id: StateId,
 ) -> State<Role, Label> {
   proved require @is_sound(flow, role) and id < @next_edges.size
+  claim never panics
+  claim terminates
   claim @is_sound(flow, role) and @extends(old self)
   claim if succeeds { @is_complete(flow, role, id, result) }
 
@@ -124,10 +133,13 @@ fn Found.state_at(
   take arrival: Arrival<Role, Label>?,
 ) -> StateId {
   proved require @is_sound(flow, role) and is_before(arrival, @next_edges.size)
+  proved require is_node_set(seeds, flow.nodes.size)
   proved require every seed in seeds {
     leads(flow, role, start, history_of(@histories, arrival), seed)
   }
 
+  claim never panics
+  claim terminates
   claim @is_sound(flow, role) and @extends(old self)
   claim if succeeds {
     result < @next_edges.size and every seed in seeds { @tracks(flow, role, result, seed) }
@@ -189,6 +201,7 @@ fn targets<Role: Name, Label: Name>(flow: Flow<Role, Label>, edges: [EdgeId]) ->
     edge < flow.edges.size and result.has(flow.edges[edge].target)
   }
 
+  claim is_node_set(result, flow.nodes.size)
   claim every node in result {
     any edge in edges { flow.edges[edge].target == node }
   }

@@ -28,6 +28,9 @@ pub data View {
 
 // Returns the role's view when its last event led to one of the seeds.
 pub fn look<Role: Name, Label: Name>(flow: Flow<Role, Label>, role: Role, seeds: [NodeId]) -> View {
+  proved require every seed in seeds { seed < flow.nodes.size }
+  claim never panics
+  claim terminates
   claim result.is_closed(flow, role) and result.is_sound(flow, role)
   claim every seed in seeds { result.nodes.has(seed) }
   claim every node, _ in result.nodes {
@@ -50,6 +53,9 @@ pub fn look<Role: Name, Label: Name>(flow: Flow<Role, Label>, role: Role, seeds:
     // Each exit of a node that's done is either listed as visible or stays in view.
     invariant every i in 0..done { view.has_exits_of(flow, role, view.nodes.key_at(i)) }
 
+    decreases flow.nodes.size - done
+
+    proof flow.has_few_nodes(view.nodes.keys())
     node = view.nodes.key_at(done)
     for at, exit in flow.nodes[node].exits {
       invariant done < view.nodes.size and view.nodes.key_at(done) == node
@@ -88,6 +94,8 @@ pub fn View.node_cut_off_from<Role: Name, Label: Name>(
 ) -> NodeId? {
   proved require @is_closed(flow, role) and @is_sound(flow, role)
   proved require every goal in goals { @visible.has(goal) }
+  claim never panics
+  claim terminates
   claim if result is some(node) {
     @nodes.has(node) and not reaches(flow, role, node, goals)
   } else {
@@ -103,6 +111,9 @@ pub fn View.node_cut_off_from<Role: Name, Label: Name>(
       every source in @nodes[leading.key_at(i)] { leading.has(source) }
     }
 
+    decreases flow.nodes.size - done
+
+    proof flow.has_few_nodes(leading.keys())
     prove every source in @nodes[leading.key_at(done)] { reaches(flow, role, source, goals) } by {
       source_reaches(flow, role, source, leading.key_at(done), goals)
     }
@@ -131,6 +142,11 @@ pub fn by_event<Role: Name, Label: Name>(
   role: Role,
   visible: [EdgeId],
 ) -> Map<Event<Role, Label>, List<EdgeId>> {
+  proved require every edge in visible {
+    edge < flow.edges.size and flow.edges[edge].message.involves(role)
+  }
+
+  claim never panics
   claim every edge in visible { is_grouped(flow, role, result, edge) }
   claim every event, group in result { is_group(flow, role, visible, event, group) }
 
@@ -195,7 +211,7 @@ pub spec fn View.is_sound<Role: Name, Label: Name>(
       and @nodes.has(flow.edges[id].source)
   })
     and every node, sources in @nodes {
-      every source in sources {
+      node < flow.nodes.size and every source in sources {
         @nodes.has(source) and is_hidden_step(flow, role, source, node)
       }
     }

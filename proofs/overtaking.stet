@@ -48,3 +48,9 @@ proof fn search_covers_run<Role: Name, Label: Name>(
     search_covers_run(flow, held_up, role, rivals, first, rival, run[..run.size - 1])
   }
 }
+
+spec fn total_held<Role: Name>(held_up: Map<NodeId, Set<Role>>) -> Int {
+  claim result >= 0
+
+  held_up.values().sum(held => held.size)
+}
