@@ -96,9 +96,12 @@ pub fn project<Role: Name, Label: Name>(steps: [Step<Role, Label>]) -> Protocol<
     network.never_deadlocks(result) and network.never_sticks(result)
   }
 
+  claim if fails :unseen_choice(unseen) { unseen.is_true_of(steps) }
+
   graph = flow.build(steps) catch e { fail :malformed(e) }
   roles = graph.roles()
   machines = roles.map(role => Frozen.of(projection.machine_for(graph, role))) catch e {
+    proof unseen_choice.is_true_of_description(e, graph, steps)
     fail :unseen_choice(e)
   }
 

@@ -19,6 +19,7 @@ pub fn machine_for<Role: Name, Label: Name>(
   proved require start < flow.nodes.size
   claim never panics
   claim terminates
+  claim if fails unseen { unseen.is_true_in(flow) }
   claim if succeeds {
     result.role == role and follows_every_run(flow, role, result.states)
   }
@@ -99,6 +100,7 @@ fn Found.transitions(
   proved require @is_sound(flow, role) and id < @next_edges.size
   claim never panics
   claim terminates
+  claim if fails unseen { unseen.is_true_in(flow) }
   claim @is_sound(flow, role) and @extends(old self)
   claim if succeeds { @is_complete(flow, role, id, result) }
 
@@ -140,6 +142,7 @@ fn Found.state_at(
 
   claim never panics
   claim terminates
+  claim if fails unseen { unseen.is_true_in(flow) }
   claim @is_sound(flow, role) and @extends(old self)
   claim if succeeds {
     result < @next_edges.size and every seed in seeds { @tracks(flow, role, result, seed) }

@@ -2,7 +2,7 @@
 part proofs/unseen_choice
 
 import ./conflict { Conflict, Future, is_needed }
-import ./description { Message, Name, Place }
+import ./description { Message, Name, Place, Step }
 import ./flow { Edge, EdgeId, Flow, NodeId, start }
 import ./machine { Event }
 import ./runs { Run, events_of }
@@ -34,6 +34,54 @@ pub data Alternative<Role, Label> {
   next: Event<Role, Label>?,
 }
 
+// The two runs are real and look the same to the role, yet it has different things ahead of it.
+// They part where the chooser sends one opening or the other.
+pub spec fn UnseenChoice.is_true_of<Role: Name, Label: Name>(
+  self,
+  steps: [Step<Role, Label>],
+) -> Bool {
+  @first.is_true_of(steps, @role)
+    and @second.is_true_of(steps, @role)
+    and events_of(@role, @first.run) == events_of(@role, @second.run)
+    and @first.next != @second.next
+    and @first.opening != @second.opening
+    and @first.opening.from == @chooser
+    and @second.opening.from == @chooser
+    and any common: Run<Role, Label> {
+      @first.opens_after(steps, @role, common.messages)
+        and @second.opens_after(steps, @role, common.messages)
+    }
+}
+
+pub spec fn Alternative.is_true_of<Role: Name, Label: Name>(
+  self,
+  steps: [Step<Role, Label>],
+  role: Role,
+) -> Bool {
+  runs.allows(steps, @run)
+    and if @next is some(event) {
+      any message: Message<Role, Label> {
+        runs.allows(steps, @run + [message]) and events_of(role, [message]) == [event]
+      }
+    } else {
+      every later: Run<Role, Label> {
+        if runs.allows(steps, @run + later.messages) { events_of(role, later.messages).is_empty() }
+      }
+    }
+}
+
+// The opening is in the run, unless it's the very event that the role is in doubt about.
+pub spec fn Alternative.opens_after<Role: Name, Label: Name>(
+  self,
+  steps: [Step<Role, Label>],
+  role: Role,
+  common: [Message<Role, Label>],
+) -> Bool {
+  runs.allows(steps, common + [@opening])
+    and ((common + [@opening]).is_prefix_of(@run)
+      or (common == @run and @next is some(event) and events_of(role, [@opening]) == [event]))
+}
+
 UnseenChoice<Role: Shown, Label: Shown> is Shown {
   fn text(self) -> Text {
     is_race = @first.next is some(:receive(_, _)) and @second.next is some(:receive(_, _))
@@ -59,6 +107,7 @@ pub fn explain<Role: Name, Label: Name>(
   proved require start < flow.nodes.size and can_explain(flow, role, history, conflict)
   claim never panics
   claim terminates
+  claim result.role == role and result.is_true_in(flow)
 
   paths = runs_that_look_like(flow, role, history)
   one = paths.path_to(flow, proof_only(role), proof_only(history), conflict.0)
@@ -79,8 +128,22 @@ pub fn explain<Role: Name, Label: Name>(
   b = alternative(flow, role, other, fork, conflict.1)
   chooser = a.opening.from
   place = flow.nodes[flow.edges[one[fork]].source].trail.place()
+  spec (side, other_side) = (a, b)
   (first, second) = if a.branch < b.branch { (a, b) } else { (b, a) }
-  UnseenChoice { role, chooser, place, first, second }
+  unseen = UnseenChoice { role, chooser, place, first, second }
+  prove every description: Description<Role, Label> {
+    if flow.has_runs_of(description.steps) { unseen.is_true_of(description.steps) }
+  } by {
+    alternative_is_true(description.steps, flow, role, history, conflict.0, one, fork, side)
+    alternative_is_true(description.steps, flow, role, history, conflict.1, other, fork, other_side)
+    common = Run { messages: messages(flow, one[..fork]) }
+    prove common.messages == messages(flow, other[..fork])
+    prove side.opens_after(description.steps, role, common.messages)
+      and other_side.opens_after(description.steps, role, common.messages)
+    prove flow.edges[one[fork]].source == flow.edges[other[fork]].source
+  }
+
+  unseen
 }
 
 fn alternative<Role: Name, Label: Name>(
@@ -90,6 +153,8 @@ fn alternative<Role: Name, Label: Name>(
   fork: Size,
   future: Future,
 ) -> Alternative<Role, Label> {
+  claim result.describes(flow, role, path, fork, future)
+
   opening = flow.edges[path[fork]]
   branch = flow.nodes[opening.source].exits.find(path[fork]) else panic("an edge exits its source")
   var run = path.map(edge => flow.edges[edge].message)
@@ -206,7 +271,7 @@ fn Runs.path_to<Role: Name, Label: Name>(
   while @arrivals[point] is some((before, edge)) {
     invariant @arrivals.has(point) and walked.size + own == path.size
     invariant path.reversed()[..walked.size] == walked and path[..own] == last_edge
-    invariant every id in path { id < flow.edges.size }
+    invariant is_linked(flow, point.node, path.reversed())
     invariant flow.after(point.node, messages(flow, walked)) == node
     invariant history[..point.events] + events_of(role, messages(flow, walked)) == history
     decreases @arrivals.position(point) else 0

@@ -56,11 +56,23 @@ spec fn is_path_to<Role: Name, Label: Name>(
   path: [EdgeId],
 ) -> Bool {
   if not (every id in path { id < flow.edges.size }) { return false }
+  if not is_linked(flow, start, path) { return false }
   if future is :event_at(edge) and path.last() != edge { return false }
   run = messages(flow, before_future(path, future))
   flow.after(start, run) is some(node)
     and node_of(flow, future) == node
     and events_of(role, run) == history
+}
+
+// Each edge starts where the one before it ends.
+spec fn is_linked<Role: Name, Label: Name>(
+  flow: Flow<Role, Label>,
+  from: NodeId,
+  path: [EdgeId],
+) -> Bool {
+  (every id in path { id < flow.edges.size }) and every i, id in path {
+    flow.edges[id].source == if i == 0 { from } else { flow.edges[path[i - 1]].target }
+  }
 }
 
 spec fn before_future(path: [EdgeId], future: Future) -> [EdgeId] {
@@ -284,5 +296,99 @@ proof fn has_one_more_event<Role: Name, Label: Name>(
   if path.is_prefix_of(longer) {
     prove messages(flow, longer) == messages(flow, path) + messages(flow, longer[path.size..])
     view.joins(flow, role, start, messages(flow, path), messages(flow, longer[path.size..]))
+  }
+}
+
+spec data Description<Role, Label> { steps: List<Step<Role, Label>> }
+
+internal spec fn UnseenChoice.is_true_in<Role: Name, Label: Name>(
+  self,
+  flow: Flow<Role, Label>,
+) -> Bool {
+  opaque
+  every description: Description<Role, Label> {
+    if flow.has_runs_of(description.steps) { @is_true_of(description.steps) }
+  }
+}
+
+pub proof fn is_true_of_description<Role: Name, Label: Name>(
+  unseen: UnseenChoice<Role, Label>,
+  flow: Flow<Role, Label>,
+  steps: [Step<Role, Label>],
+) {
+  require unseen.is_true_in(flow), flow.has_runs_of(steps)
+  claim unseen.is_true_of(steps)
+
+  prove unseen.is_true_of((Description { steps }).steps)
+}
+
+spec fn Alternative.describes<Role: Name, Label: Name>(
+  self,
+  flow: Flow<Role, Label>,
+  role: Role,
+  path: [EdgeId],
+  fork: Size,
+  future: Future,
+) -> Bool {
+  (every id in path { id < flow.edges.size })
+    and fork < path.size
+    and @opening == flow.edges[path[fork]].message
+    and @run == messages(flow, before_future(path, future))
+    and if future is :event_at(_) {
+      @next == view.event_of(role, flow.edges[path[path.size - 1]].message)
+    } else {
+      @next is none
+    }
+}
+
+proof fn alternative_is_true<Role: Name, Label: Name>(
+  steps: [Step<Role, Label>],
+  flow: Flow<Role, Label>,
+  role: Role,
+  history: [Event<Role, Label>],
+  future: Future,
+  path: [EdgeId],
+  fork: Size,
+  side: Alternative<Role, Label>,
+) {
+  require flow.has_runs_of(steps),
+    can_follow(flow, role, history, future),
+    is_path_to(flow, role, history, future, path)
+  require side.describes(flow, role, path, fork, future)
+  claim side.is_true_of(steps, role) and events_of(role, side.run) == history
+  claim side.opens_after(steps, role, messages(flow, path[..fork]))
+
+  common = messages(flow, path[..fork])
+  linked_path_leads(flow, path, fork)
+  prove runs.allows(steps, (Run { messages: side.run }).messages)
+  prove runs.allows(steps, (Run { messages: common + [side.opening] }).messages)
+  if future is :event_at(edge) {
+    message = flow.edges[edge].message
+    prove runs.allows(steps, (Run { messages: side.run + [message] }).messages)
+    prove side.next is some(event) and events_of(role, [message]) == [event]
+  } else {
+    prove every later: Run<Role, Label> {
+      if runs.allows(steps, side.run + later.messages) {
+        events_of(role, later.messages).is_empty()
+      }
+    } by {
+      prove flow.after(start, (Run { messages: side.run + later.messages }).messages) is not none
+      view.joins(flow, role, start, side.run, later.messages)
+    }
+  }
+}
+
+proof fn linked_path_leads<Role: Name, Label: Name>(
+  flow: Flow<Role, Label>,
+  path: [EdgeId],
+  size: Int,
+) {
+  require is_linked(flow, start, path), 0 <= size < path.size
+  claim flow.after(start, messages(flow, path[..size])) == flow.edges[path[size]].source
+
+  if size > 0 {
+    linked_path_leads(flow, path, size - 1)
+    prove messages(flow, path[..size])
+      == messages(flow, path[..size - 1]) + [flow.edges[path[size - 1]].message]
   }
 }
