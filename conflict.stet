@@ -79,7 +79,7 @@ pub spec fn are_distinct<Role: Name, Label: Name>(
 }
 
 // Looks for a conflict among the edges that could be a role's next event.
-pub fn among<Role: Name, Label: Name>(
+internal fn among<Role: Name, Label: Name>(
   flow: Flow<Role, Label>,
   role: Role,
   next_edges: [EdgeId],
@@ -94,7 +94,7 @@ pub fn among<Role: Name, Label: Name>(
 }
 
 // Looks for a conflict between those edges and a node that the conversation may be at.
-pub fn within_view<Role: Name, Label: Name>(
+internal fn within_view<Role: Name, Label: Name>(
   flow: Flow<Role, Label>,
   role: Role,
   seen: View,

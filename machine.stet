@@ -44,7 +44,7 @@ pub spec fn state_after<Role: Name, Label: Name>(
   state.get(last)
 }
 
-pub fn from_states<Role: Name, Label: Name>(
+internal fn from_states<Role: Name, Label: Name>(
   take role: Role,
   take states: List<State<Role, Label>>,
 ) -> Machine<Role, Label> {

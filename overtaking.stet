@@ -12,7 +12,7 @@ import ./runs { Run }
 // Until the role reads that message it sends nothing, which holds up whoever waits for it, and so
 // on. Where branches join, a role only counts as held up if it is in all of them. That may find a
 // rival that no single run has, but tracking each run would take exponential time.
-pub fn find_rival<Role: Name, Label: Name>(
+internal fn find_rival<Role: Name, Label: Name>(
   flow: Flow<Role, Label>,
   awaited: EdgeId,
   rivals: Set<Role>,

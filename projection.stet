@@ -12,7 +12,7 @@ import ./unseen_choice
 import ./view { View, leads }
 
 // Fails if the role would have to act on a choice that it wasn't told about.
-pub fn machine_for<Role: Name, Label: Name>(
+internal fn machine_for<Role: Name, Label: Name>(
   flow: Flow<Role, Label>,
   role: Role,
 ) -> Machine<Role, Label> {

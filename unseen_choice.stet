@@ -98,7 +98,7 @@ Alternative<Role: Shown, Label: Shown> is Shown {
 }
 
 // `history` is the role's events up to the point at which it has the conflict.
-pub fn explain<Role: Name, Label: Name>(
+internal fn explain<Role: Name, Label: Name>(
   flow: Flow<Role, Label>,
   role: Role,
   history: [Event<Role, Label>],

@@ -27,7 +27,11 @@ pub data View {
 }
 
 // Returns the role's view when its last event led to one of the seeds.
-pub fn look<Role: Name, Label: Name>(flow: Flow<Role, Label>, role: Role, seeds: [NodeId]) -> View {
+internal fn look<Role: Name, Label: Name>(
+  flow: Flow<Role, Label>,
+  role: Role,
+  seeds: [NodeId],
+) -> View {
   proved require every seed in seeds { seed < flow.nodes.size }
   claim never panics
   claim terminates
@@ -86,7 +90,7 @@ pub fn look<Role: Name, Label: Name>(flow: Flow<Role, Label>, role: Role, seeds:
 }
 
 // Returns a node in view from which no hidden messages lead to any of the goals, if there is one.
-pub fn View.node_cut_off_from<Role: Name, Label: Name>(
+internal fn View.node_cut_off_from<Role: Name, Label: Name>(
   self,
   flow: Flow<Role, Label>,
   role: ProofOnly<Role>,
@@ -137,7 +141,7 @@ pub fn View.node_cut_off_from<Role: Name, Label: Name>(
 }
 
 // Groups edges that the role sees by what they are to it.
-pub fn by_event<Role: Name, Label: Name>(
+internal fn by_event<Role: Name, Label: Name>(
   flow: Flow<Role, Label>,
   role: Role,
   visible: [EdgeId],
