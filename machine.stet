@@ -116,6 +116,7 @@ pub fn Monitor.expected(self) -> List<Event<Role, Label>> {
 // Returns the peers to read from now, if it's the role's turn to receive. Leave anyone else's
 // messages queued: they may have arrived early.
 pub fn Monitor.waiting_for(self) -> List<Role> {
+  claim terminates
   claim never panics
   claim every event in @expected() {
     if event is :receive(peer, _) { result.has(peer) }

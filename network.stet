@@ -132,7 +132,11 @@ pub spec fn may_make<Role: Name, Label: Name>(
   match move.event {
     :send(_, _) => protocol.accepts(move.role, own + [move.event])
     :receive(peer, label) => first_unread(peer, move.role, past) == label
-      and any awaited: Label { protocol.accepts(move.role, own + [:receive(peer, awaited)]) }
+      and any awaited: Move<Role, Label> {
+        awaited.event is :receive(from, _)
+          and from == peer
+          and protocol.accepts(move.role, own + [awaited.event])
+      }
   }
 }
 

@@ -1,5 +1,29 @@
 // Claims about several calls, made as a user would make them.
-import ./conversation { Event, Monitor, Name, Protocol }
+import ./conversation { Event, Monitor, Name, Protocol, Step }
+import ./network
+
+// A generic function is proved for the types that it's used with, and the demo only has three
+// roles. Nothing calls this, so it has `project` proved for types that nothing is known about.
+pub fn project_any<Role: Name, Label: Name>(steps: [Step<Role, Label>]) -> Protocol<Role, Label> {
+  claim never panics except ["deep recursion"]
+  claim terminates
+  claim if succeeds {
+    network.has_no_surprises(result) and network.keeps_to(result, steps)
+  }
+
+  claim if succeeds {
+    network.never_deadlocks(result) and network.never_sticks(result)
+  }
+
+  conversation.project(steps)
+}
+
+// An importer that claims this much has all of `project` proved again, at its own types.
+pub fn project_texts(steps: [Step<Text, Text>]) -> Protocol<Text, Text> {
+  claim never panics except ["deep recursion"]
+
+  conversation.project(steps)
+}
 
 // Takes a new monitor through a role's events. The claims on `project` are about `accepts`, and
 // this shows that it's what a real monitor does.

@@ -331,12 +331,14 @@ proof fn next_move_suits<Role: Name, Label: Name>(
   event = history(role, moves)[events_of(role, run).size]
   conversation.expected_event_suits(graph, protocol, role, run, event)
   if event is :receive(peer, _) {
-    prove every awaited: Label {
-      if protocol.accepts(role, events_of(role, run) + [:receive(peer, awaited)]) {
+    prove every awaited: Move<Role, Label> {
+      if awaited.event is :receive(from, _)
+          and from == peer
+          and protocol.accepts(role, events_of(role, run) + [awaited.event]) {
         suits(graph, role, node, event)
       }
     } by {
-      conversation.expected_event_suits(graph, protocol, role, run, :receive(peer, awaited))
+      conversation.expected_event_suits(graph, protocol, role, run, awaited.event)
     }
   }
 }
