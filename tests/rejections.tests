@@ -92,3 +92,10 @@ test "a malformed description is refused before any role is looked at" {
     flaw: :unknown_loop("nowhere"),
   })
 }
+
+test "if two roles are in doubt, the one that's mentioned first is reported" {
+  (early, late) = each((Party.bank, Party.courier), (:courier, :bank))
+  greetings: Steps = [:message(:buyer, early, :order), :message(:buyer, late, :order)]
+  news: Steps = [:message(:seller, late, :ship), :message(:seller, early, :ship)]
+  expect rejection(greetings + either(news, [])).role == early
+}
