@@ -166,6 +166,8 @@ fn Builder.add_steps(edit self, steps: [Step<Role, Label>], outside: ProofOnly<R
   for index, step in steps {
     invariant @extends(old self) and identical(@loops, old @loops)
     invariant @is_at(:steps(steps[index..], outside))
+
+    // No edge has been forgotten, and each new node has all its exits.
     invariant @drops_no_edge(old self, []) and @is_complete_from(old @points.size)
 
     @trail = :inside(outer, index)
@@ -173,7 +175,6 @@ fn Builder.add_steps(edit self, steps: [Step<Role, Label>], outside: ProofOnly<R
 
     spec here: Rest<Role, Label> = :steps(steps[index..], outside)
     spec later: Rest<Role, Label> = :steps(steps[index + 1..], outside)
-    prove steps[index..][1..] == steps[index + 1..]
     match step {
       :message(from, to, label) =>
         @add_message(Message { from, to, label }, proof_only(here), proof_only(later))
@@ -188,8 +189,6 @@ fn Builder.add_steps(edit self, steps: [Step<Role, Label>], outside: ProofOnly<R
       }
       :repeat(name) => @add_repeat(name, proof_only(here), proof_only(later))
     }
-
-    prove @is_at(later)
   }
 
   @trail = outer.value
@@ -324,16 +323,7 @@ fn Builder.tie_loose_edges(edit self, target: NodeId) {
   claim @keeps_edges(old self) and identical(@flow.nodes, old @flow.nodes)
   claim @loose.is_empty() and @drops_no_edge(old self, [])
 
-  for at, edge in @loose {
-    invariant @keeps_edges(old self) and @flow.edges.size == old @flow.edges.size
-    invariant every id in 0..@flow.edges.size {
-      @flow.edges[id].target
-        == if @loose[..at].has(id) { target } else { (old self).flow.edges[id].target }
-    }
-
-    @flow.edges[edge].target = target
-  }
-
+  for edge in @loose { @flow.edges[edge].target = target }
   @loose.clear()
 }
 

@@ -186,7 +186,6 @@ fn Found.history(self, take arrival: Arrival<Role, Label>?) -> List<Event<Role, 
 
   var events = List<Event<Role, Label>>(), last = arrival
   while last is some(step) {
-    invariant is_before(last, @arrivals.size)
     invariant history_of(@histories, last) + events.reversed()
       == history_of(@histories, old arrival)
     decreases if last is some(earlier) { earlier.from + 1 } else { 0 }

@@ -76,7 +76,6 @@ pub proof fn event_suits<Role: Name, Label: Name>(
       flow.next(node, flow.edges[id].message) is not none
     }
   } by {
-    prove flow.edges[id].message.from == role
     prove every other in flow.edges {
       if leads(flow, role, node, [], other.source) { other.source == node }
     } by {
@@ -97,7 +96,6 @@ proof fn reaching_is_needed<Role: Name, Label: Name>(
   goal = seen.visible.first_where(each => leads(flow, role, node, [], flow.edges[each].source))
     else return
   view.then_edge(flow, role, node, [], goal)
-  prove events_of(role, [flow.edges[goal].message]).size > 0
 }
 
 // Nothing happens behind the role's back while it's the role's turn to send.

@@ -21,9 +21,7 @@ internal proof fn run_is_accepted<Role: Name, Label: Name>(
   require protocol.is_projection_of(graph)
   claim if graph.after(start, run) is not none { protocol.accepts(role, events_of(role, run)) }
 
-  if protocol.machine_of(role) is some(own) {
-    prove projection.follows(graph, role, own.states, (Run { messages: run }).messages)
-  } else if run.size > 0 {
+  if protocol.machine_of(role) is none and run.size > 0 {
     run_is_accepted(graph, protocol, role, run[..run.size - 1])
   }
 }
@@ -54,7 +52,4 @@ internal proof fn expected_event_suits<Role: Name, Label: Name>(
       and protocol.accepts(role, events_of(role, run) + [event]) {
     conflict.suits(graph, role, node, event)
   }
-
-  own = protocol.machine_of(role) else return
-  prove projection.follows(graph, role, own.states, (Run { messages: run }).messages)
 }

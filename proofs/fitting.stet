@@ -96,6 +96,7 @@ proof fn nobody_is_surprised<Role: Name, Label: Name>(
       protocol.accepts(role, history(role, moves))
     }
   } by {
+    // The role's history begins its part of a run, and its machine accepts all of that part.
     conversation.run_is_accepted(graph, protocol, role, run.messages)
     conversation.prefix_is_accepted(
       protocol,
@@ -120,7 +121,6 @@ proof fn catches_up<Role: Name, Label: Name>(
   node = graph.after(start, run) else return
   if moves.first_where(move => is_ahead(move.role, run, moves)) is some(move) {
     next_move_suits(graph, protocol, run, moves, move.role)
-    prove conflict.is_needed(graph, move.role, node)
     prove every guide: Run<Role, Label> {
       if graph.after(node, guide.messages) is not none
           and events_of(move.role, guide.messages).size > 0 {
@@ -131,7 +131,6 @@ proof fn catches_up<Role: Name, Label: Name>(
     }
   } else {
     prove every role: Role { not is_ahead(role, run, moves) } by { has_moved(role, moves) }
-    prove fits(moves, (Run { messages: run }).messages)
   }
 }
 
@@ -152,14 +151,10 @@ proof fn follows_guide<Role: Name, Label: Name>(
 
   node = graph.after(start, run) else return
   first = guide[0]
-  prove guide == [first] + guide[1..]
   view.joins(graph, role, node, [first], guide[1..])
-  prove graph.next(node, first) is not none
   if is_ahead(first.from, run, moves) {
     next_move_suits(graph, protocol, run, moves, first.from)
     event = history(first.from, moves)[events_of(first.from, run).size]
-    prove event is :send(to, label)
-      and graph.next(node, Message { from: first.from, to, label }) is not none
     if event is :send(to, label) {
       sent = Message { from: first.from, to, label }
       stays_consistent(graph, protocol, run, sent, moves)
@@ -212,7 +207,6 @@ proof fn stays_consistent<Role: Name, Label: Name>(
     and (peer == from or cannot_overtake(graph, edge, peer))
   if history(to, moves)[count] is :receive(peer, seen) {
     run_reads_all(graph, run, peer, to)
-    history_only_grows(peer, past, moves)
     prove sent_to(to, history(peer, past)).get(sent_to(to, events_of(peer, run)).size) == seen
     if peer == from {
       // It was this message, since the queue is in order.
@@ -238,16 +232,15 @@ proof fn stays_consistent<Role: Name, Label: Name>(
           and fits(past, whole.messages))
       } by {
         later = Run { messages: whole.messages[longer.size..] }
-        prove whole.messages == longer + later.messages
         view.joins(graph, to, start, longer, later.messages)
+
+        // This is what `find_rival` checked.
         prove not overtakes(to, peer, later.messages)
         rival_waits(graph, protocol, longer, later.messages, whole.messages, past, to, peer)
         labels_only_grow(to, history(peer, past), events_of(peer, whole.messages))
       }
     }
   }
-
-  prove is_consistent_for(to, longer, moves)
 }
 
 // The role has done nothing past `run`, so nor has anyone who waits for it in what comes later.
@@ -278,7 +271,6 @@ proof fn rival_waits<Role: Name, Label: Name>(
   last = later.last() else return
   earlier = later[..later.size - 1]
   so_far = run + earlier
-  prove run + later == so_far + [last]
   rival_waits(graph, protocol, run, earlier, whole, moves, role, rival)
   if waits_for(role, last.from, earlier) {
     unsent_is_unread(graph, protocol, so_far, last, whole, moves)
@@ -307,7 +299,6 @@ proof fn unsent_is_unread<Role: Name, Label: Name>(
   run_reads_all(graph, run, from, to)
   reads_only_what_was_sent(protocol, moves, from, to)
   if is_ahead(to, run, moves) {
-    prove from != to
     labels_only_grow(from, events_of(to, run + [message]), history(to, moves))
   }
 }
@@ -338,6 +329,7 @@ proof fn next_move_suits<Role: Name, Label: Name>(
         suits(graph, role, node, event)
       }
     } by {
+      // The role may have read a label that it didn't expect, but `suits` only looks at the peer.
       conversation.expected_event_suits(graph, protocol, role, run, awaited.event)
     }
   }

@@ -117,8 +117,6 @@ proof fn finishes_for<Role: Name, Label: Name>(
     prove every from: Role {
       every to: Role { first_unread(from, to, future.moves) is none }
     } by {
-      prove identical(history(from, future.moves), events_of(from, run))
-      prove identical(history(to, future.moves), events_of(to, run))
       run_reads_all(graph, run, from, to)
     }
   }

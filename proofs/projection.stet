@@ -120,7 +120,6 @@ proof fn run_is_followed<Role: Name, Label: Name>(
   run_is_tracked(flow, role, found, states, run)
   node = flow.after(start, run) else return
   id = state_after(states, events_of(role, run)) else return
-  prove found.is_complete(flow, role, id, states[id])
   prove every edge in found.next_edges.key_at(id) {
     edge < flow.edges.size
       and view.event_of(role, flow.edges[edge].message) is some(event)
@@ -175,7 +174,6 @@ proof fn run_is_tracked<Role: Name, Label: Name>(
   target = flow.next(source, last) else return
   edge = flow.edges.find(Edge { source, message: last, target }) else return
   edge_is_covered(flow, role, found.next_edges.key_at(id), edge)
-  prove found.is_complete(flow, role, id, states[id])
 }
 
 proof fn edge_is_covered<Role: Name, Label: Name>(
@@ -210,19 +208,11 @@ proof fn is_among_node_sets(nodes: [Int], count: Int) {
   claim node_sets(count).has(nodes)
   decreases max(count, 0)
 
-  if count <= 0 {
-    prove nodes.is_empty() by {
-      if nodes.size > 0 { prove nodes[0] < count }
-    }
-
-    return
-  }
+  if count <= 0 { return }
 
   if nodes.last() == count - 1 {
     earlier = nodes[..nodes.size - 1]
     is_among_node_sets(earlier, count - 1)
-    at = node_sets(count - 1).find(earlier) else return
-    prove node_sets(count)[node_sets(count - 1).size + at] == nodes
   } else {
     is_among_node_sets(nodes, count - 1)
   }

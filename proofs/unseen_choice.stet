@@ -236,8 +236,6 @@ proof fn step_back<Role: Name, Label: Name>(
   message = flow.edges[id].message
   prove messages(flow, [id] + walked) == [message] + messages(flow, walked)
   view.joins(flow, role, before.node, [message], messages(flow, walked))
-  prove flow.after(before.node, [message]) == point.node
-  prove history[..before.events] + events_of(role, [message]) == history[..point.events]
 }
 
 proof fn paths_part<Role: Name, Label: Name>(
@@ -253,8 +251,6 @@ proof fn paths_part<Role: Name, Label: Name>(
     is_path_to(flow, role, history, conflict.1, other)
   claim not one.is_prefix_of(other) and not other.is_prefix_of(one)
 
-  prove one != other or conflict.1 is :finished_at(_)
-
   if conflict.0 is :event_at(edge) {
     has_one_more_event(flow, role, history, edge, one, conflict.1, other)
   }
@@ -266,9 +262,7 @@ proof fn paths_part<Role: Name, Label: Name>(
   if conflict.1 is :finished_at(node) and other.is_prefix_of(one) {
     // The rest of the first path would show that the role is still needed.
     rest = Run { messages: messages(flow, one[other.size..]) }
-    prove messages(flow, one) == messages(flow, other) + rest.messages
     view.joins(flow, role, start, messages(flow, other), rest.messages)
-    prove flow.after(node, rest.messages) is not none and events_of(role, rest.messages).size > 0
   }
 }
 
@@ -294,7 +288,6 @@ proof fn has_one_more_event<Role: Name, Label: Name>(
 
   longer = before_future(other, future)
   if path.is_prefix_of(longer) {
-    prove messages(flow, longer) == messages(flow, path) + messages(flow, longer[path.size..])
     view.joins(flow, role, start, messages(flow, path), messages(flow, longer[path.size..]))
   }
 }
@@ -318,8 +311,6 @@ pub proof fn is_true_of_description<Role: Name, Label: Name>(
 ) {
   require unseen.is_true_in(flow), flow.has_runs_of(steps)
   claim unseen.is_true_of(steps)
-
-  prove unseen.is_true_of((Description { steps }).steps)
 }
 
 spec fn Alternative.describes<Role: Name, Label: Name>(
@@ -386,9 +377,5 @@ proof fn linked_path_leads<Role: Name, Label: Name>(
   require is_linked(flow, start, path), 0 <= size < path.size
   claim flow.after(start, messages(flow, path[..size])) == flow.edges[path[size]].source
 
-  if size > 0 {
-    linked_path_leads(flow, path, size - 1)
-    prove messages(flow, path[..size])
-      == messages(flow, path[..size - 1]) + [flow.edges[path[size - 1]].message]
-  }
+  if size > 0 { linked_path_leads(flow, path, size - 1) }
 }

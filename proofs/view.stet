@@ -74,10 +74,7 @@ pub proof fn joins<Role: Name, Label: Name>(
   claim flow.after(from, one + other)
     == if flow.after(from, one) is some(middle) { flow.after(middle, other) } else { none }
 
-  if other.size > 0 {
-    joins(flow, role, from, one, other[..other.size - 1])
-    prove (one + other)[..one.size + other.size - 1] == one + other[..other.size - 1]
-  }
+  if other.size > 0 { joins(flow, role, from, one, other[..other.size - 1]) }
 }
 
 pub proof fn leads_on<Role: Name, Label: Name>(
@@ -100,7 +97,6 @@ pub proof fn leads_on<Role: Name, Label: Name>(
     }
   } by {
     joins(flow, role, from, one.messages, other.messages)
-    run_leads(flow, role, from, Run { messages: one.messages + other.messages })
   }
 }
 
@@ -121,8 +117,6 @@ pub proof fn then_edge<Role: Name, Label: Name>(
   )
 
   Edge { source, message, target } = flow.edges[id]
-  prove flow.after(source, [message]) == target
-  run_leads(flow, role, source, Run { messages: [message] })
   leads_on(flow, role, from, events, source, events_of(role, [message]), target)
 }
 
@@ -144,7 +138,6 @@ proof fn source_reaches<Role: Name, Label: Name>(
     each < flow.edges.size and leads(flow, role, node, [], flow.edges[each].source)
   }) else return
 
-  stays(flow, role, source)
   then_edge(flow, role, source, [], id)
   leads_on(flow, role, source, [], node, [], flow.edges[goal].source)
 }
@@ -239,13 +232,11 @@ pub proof fn inner_view<Role: Name, Label: Name>(
 
   prove every edge in inner.visible { outer.visible.has(edge) } by {
     stays_in_view(flow, role, outer, node, flow.edges[edge].source)
-    prove outer.has_edge(flow, role, edge)
   }
 
   goal = outer.visible.first_where(edge => leads(flow, role, node, [], flow.edges[edge].source))
     else return
   stays_in_view(flow, role, inner, node, flow.edges[goal].source)
-  prove inner.has_edge(flow, role, goal)
 }
 
 pub proof fn sees_nothing<Role: Name, Label: Name>(
@@ -266,7 +257,6 @@ pub proof fn sees_nothing<Role: Name, Label: Name>(
   source = flow.after(from, earlier) else return
   target = flow.next(source, last) else return
   id = flow.edges.find(Edge { source, message: last, target }) else return
-  run_leads(flow, role, from, Run { messages: earlier })
   stays_in_view(flow, role, view, from, source)
   prove view.has_edge(flow, role, id)
 }
