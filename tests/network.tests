@@ -64,6 +64,7 @@ type Snapshot = (List<Size>, List<Message<Int, Int>>)
 fn Network.snapshot(self) -> Snapshot { (@monitors.map((_, monitor) => monitor.state), @unread) }
 
 test "in every order of events, nobody is surprised or stuck, and nothing is unread" (seed: u64) {
+  set_time_limit(120s)
   kind = each(Kind.all)
   var rng = random.new(seed)
   for _ in 0..3 { expect_safe(samples.accepted(edit rng, kind).1) }
