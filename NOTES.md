@@ -17,6 +17,8 @@
 5. A description in which a role would have to act on a choice that it wasn't told about is rejected,
    with that role and two branches that it really can't tell apart.
 6. A monitor that refuses an event stays as it was, and says exactly what it would have accepted.
+7. Every description gets a protocol or a rejection, unless it's too large for the memory or nested too
+   deeply for the stack.
 
 ## Other rules
 - Only a description's first problem is reported. Malformed steps come first, and then each role's

@@ -107,19 +107,49 @@ peer's message may arrive early, and has to stay queued until then.
 Accepting an event is one hash lookup. Projecting 100,000 messages, 1,000 roles or 1,000 branches
 takes about 0.1 s, and the time can grow with the square of the last two. A machine is exponentially
 large if its role has to remember its last n messages to know where it is, and nothing limits that,
-so don't project descriptions from people you don't trust.
+so don't project descriptions from people you don't trust. Choices or loops that are nested a million
+deep overflow the stack, which is a panic. On a native build, 100,000 levels fit.
 
 ## What's proved, and what's tested
 
-Proved:
-- A monitor accepts exactly the events that its machine's state lists, and takes that transition. If
-  it refuses one, it stays as it was and names those events. Neither can panic.
-- `project` first turns a description into a graph. Each machine that it derives accepts its role's
-  part of every run of that graph, however long. Building the graph is only tested.
+The proofs cover any types of role and label, and any number of roles, messages and moves. They
+assume that memory and time don't run out.
 
-Only tested, on examples and on random descriptions with up to four roles:
-- Participants who follow their machines never get stuck, read something unexpected or leave a message
-  unread. This tries every order of events, with up to two messages in each queue.
-- Every run of the description itself is accepted, and what the participants do fits one such run.
-- A rejection's two runs are real, look the same to the role, and part at the branches that it names.
-- A well-formed description is accepted if every choice is announced to every role.
+Proved of every description that `project` accepts:
+- Each role's monitor accepts its part of every run that the description allows.
+- Participants who follow their machines never read a message that they don't expect.
+- They never deadlock. If nobody can move, everyone has finished and every message has been read.
+- Nor is anyone left behind while others carry on. From any point, there's a way to go on in which
+  every message is read and any given role that hasn't finished moves again. That they take it isn't
+  promised, since a chooser may go round a loop forever.
+- Whatever they do is part of one run that the description allows.
+
+Proved of the calls:
+- `project` ends with a protocol or a rejection. Its only panic is overflowing the stack.
+- In an `:unseen_choice`, the description allows both runs, and they look the same to the role. Each
+  `next` really can follow its run, or the role really has nothing more to do, and the two differ.
+  The runs part where the chooser sends one opening or the other.
+- `protocol.machine` and `protocol.monitor` give the role's own machine, and a new monitor is at its
+  start. They fail just for a role that `protocol.roles()` doesn't list.
+- A monitor accepts exactly the events that its machine's state lists, and takes that transition. If
+  it refuses one, it stays as it was and names those events. Neither can panic. `expected`,
+  `waiting_for` and `is_finished` agree with that state.
+
+The proofs stop at two definitions, which are short enough to read. runs.stet says which runs a
+description allows. network.stet says what following a machine means: each pair has a queue that's
+reliable, in order and never full, and a role reads the head of a queue only if it's waiting for
+that peer. Your transport and your participants aren't covered, and nor is a sender that blocks on a
+full queue.
+
+Only tested, on examples and on random descriptions with up to seven roles:
+- That a good description isn't turned away. A well-formed one is accepted if every choice is
+  announced to every role, and examples show the other merges. Nothing proves that a rejection was
+  needed.
+- Which descriptions are `:malformed`, with the flaw and its place, and that the first problem is
+  the one that's reported.
+- An unseen choice's `place` and branch indexes.
+- That a state is all sends or all receives, the order of `roles()`, and all printed text.
+
+The tests also check the proved promises a second way, against a reading of descriptions and a
+network of real monitors that share no code with the claims. That tries every order of events, with
+up to two messages in each queue.
