@@ -1,5 +1,6 @@
 // Projects descriptions that are far larger than anyone would write by hand, and prints the times.
 import conversation { Branch, Step }
+import tasks
 
 type Steps = List<Step<Int, Int>>
 
@@ -50,6 +51,16 @@ fn farm(workers: Size) -> Steps {
   [:loop("job", [:choice(0, jobs), :message(1, 0, 0), :repeat("job")])]
 }
 
+// Role 0 tells each station in turn to work or to skip. Those that work report to role 1.
+fn assembly_line(stations: Size) -> Steps {
+  line: Steps = List.filled_by(stations, n => :choice(0, [
+    Branch { to: n + 2, label: 0, steps: [:message(n + 2, 1, 0), :message(1, 0, 0)] },
+    Branch { to: n + 2, label: 1 },
+  ]))
+
+  line + [:message(0, 1, 0)]
+}
+
 // Role 2 can't tell which 0 began the last stretch, so it has to remember that many labels.
 fn guessing(stretch: Size) -> Steps {
   relays = [0, 1].map(label => Branch<Int, Int> { to: 1, label, steps: [:message(1, 2, label)] })
@@ -61,7 +72,13 @@ fn guessing(stretch: Size) -> Steps {
 
 fn check(name: Str, steps: Steps, role: Int, states: Size) {
   began = Clock.monotonic()
-  found = conversation.project(steps).machine(role).states.size
+  found = tasks.isolated(
+    limits: tasks.Limits { cpu: :total(10s) },
+    () => conversation.project(steps).machine(role).states.size,
+  ) catch tasks.StopReport(report) {
+    panic("{name} was stopped: {report}")
+  }
+
   Console.print("{name}: {Clock.monotonic() - began}")
   if found != states { panic("{name} has {found} states, not {states}") }
 }
@@ -73,5 +90,6 @@ fn main() {
   check("10,000 choices in a row", forks(10_000), role: 2, states: 2)
   check("10,000 nested choices", deep(10_000), role: 1, states: 10_001)
   check("300 workers", farm(300), role: 1, states: 2)
+  check("600 stations", assembly_line(600), role: 1, states: 1_202)
   check("a machine that has to be huge", guessing(14), role: 2, states: (1 << 15) + 1)
 }
