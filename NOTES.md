@@ -22,7 +22,8 @@
 
 ## Other rules
 - Only a description's first problem is reported. Malformed steps come first, and then each role's
-  unseen choices, in the order in which the roles are first mentioned.
+  unseen choices, in the order in which the roles are first mentioned. A race between a role's peers
+  comes after that role's other doubts.
 - Two branches may begin with the same label if they're addressed to different roles.
 - A loop needn't have a way out. A role that such a loop goes on without is finished.
 - An empty description is accepted, and has no roles.

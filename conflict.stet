@@ -5,10 +5,11 @@
 // it's finished, and must be able to take whatever comes from a peer that it's waiting for.
 part proofs/conflict
 
+import bitset { BitSet }
 import ./description { Message, Name }
 import ./flow { EdgeId, Flow, NodeId }
-import ./machine { Event }
-import ./overtaking { cannot_overtake }
+import ./machine { Event, StateId }
+import ./overtaking { bit_of, cannot_overtake, is_in, outruns }
 import ./runs { Run, events_of }
 import ./view { View, leads, reaches }
 
@@ -90,7 +91,7 @@ internal fn among<Role: Name, Label: Name>(
   claim if result is none { agree(flow, role, next_edges) }
   claim if result is some(conflict) { are_distinct(flow, next_edges, conflict) }
 
-  doubt_about_turn(flow, role, next_edges) else doubt_about_sender(flow, next_edges)
+  doubt_about_turn(flow, role, next_edges)
 }
 
 // Looks for a conflict between those edges and a node that the conversation may be at.
@@ -171,31 +172,138 @@ fn doubt_about_send<Role: Name, Label: Name>(
 }
 
 // A role may wait for several peers only if the first to reach it is sure to be the right one.
+// Takes each state's next edges, and returns the first state that has such a race.
+internal fn find_race<Role: Name, Label: Name>(
+  flow: Flow<Role, Label>,
+  roles: Set<Role>,
+  states: [List<EdgeId>],
+) -> (StateId, Conflict)? {
+  proved require flow.is_among(roles) and every next_edges in states { are_edges(flow, next_edges) }
+  claim never panics
+  claim terminates
+  claim if result is some((id, conflict)) {
+    id < states.size and are_distinct(flow, states[id], conflict)
+  }
+
+  claim if result is none {
+    every next_edges in states { has_no_race(flow, next_edges) }
+  }
+
+  // An edge may be awaited in many states, so it's searched once for its rivals in all of them.
+  var suspects = Set<EdgeId>()
+  contested = senders_by_edge(flow, roles, states)
+  for awaited, senders in contested {
+    invariant every done, others in contested {
+      _rest.has(done) or suspects.has(done) or outruns(flow, roles, done, others)
+    }
+
+    if overtaking.find_rival(flow, roles, awaited, senders) is not none { suspects.add(awaited) }
+  }
+
+  // That search is more cautious than a state's own, since it goes on after that one would stop.
+  for id, next_edges in states {
+    invariant every earlier in states[..id] { has_no_race(flow, earlier) }
+
+    if doubt_about_sender(flow, roles, next_edges, suspects) is some(conflict) {
+      return (id, conflict)
+    }
+  }
+
+  none
+}
+
+// For each edge that's awaited along with another peer's, returns all those states' senders.
+fn senders_by_edge<Role: Name, Label: Name>(
+  flow: Flow<Role, Label>,
+  roles: Set<Role>,
+  states: [List<EdgeId>],
+) -> Map<EdgeId, BitSet> {
+  proved require flow.is_among(roles) and every next_edges in states { are_edges(flow, next_edges) }
+  claim never panics
+  claim terminates
+  claim every edge, _ in result { edge < flow.edges.size }
+  claim every next_edges in states {
+    every edge in next_edges { lists_rivals(flow, roles, result, next_edges, edge) }
+  }
+
+  var contested = Map<EdgeId, BitSet>()
+  for id, next_edges in states {
+    invariant every edge, _ in contested { edge < flow.edges.size }
+    invariant every earlier in states[..id] {
+      every edge in earlier { lists_rivals(flow, roles, contested, earlier, edge) }
+    }
+
+    senders = several_senders(flow, roles, next_edges) else continue
+    for at, awaited in next_edges {
+      invariant every edge, _ in contested { edge < flow.edges.size }
+      invariant every earlier in states[..id] {
+        every edge in earlier { lists_rivals(flow, roles, contested, earlier, edge) }
+      }
+
+      invariant every edge in next_edges[..at] {
+        lists_rivals(flow, roles, contested, next_edges, edge)
+      }
+
+      contested.get_or_insert_by(awaited, () => BitSet()).add_all(senders)
+    }
+  }
+
+  contested
+}
+
+// Looks for a race that one of the suspects may lose, in one state.
 fn doubt_about_sender<Role: Name, Label: Name>(
   flow: Flow<Role, Label>,
+  roles: Set<Role>,
   next_edges: [EdgeId],
+  suspects: Set<EdgeId>,
 ) -> Conflict? {
-  proved require every edge in next_edges { edge < flow.edges.size }
+  proved require flow.is_among(roles) and are_edges(flow, next_edges)
   claim never panics
   claim terminates
   claim if result is some(conflict) { are_distinct(flow, next_edges, conflict) }
   claim if result is none {
-    every awaited in next_edges { is_safe_to_await(flow, next_edges, awaited) }
+    every awaited in next_edges {
+      if suspects.has(awaited) { is_safe_to_await(flow, next_edges, awaited) }
+    }
   }
 
-  senders = Set.of(next_edges.map(edge => flow.edges[edge].message.from))
-  if senders.size < 2 { return none }
-
+  senders = try several_senders(flow, roles, next_edges)
   for at, awaited in next_edges {
-    invariant every earlier in next_edges[..at] { is_safe_to_await(flow, next_edges, earlier) }
+    invariant every earlier in next_edges[..at] {
+      if suspects.has(earlier) { is_safe_to_await(flow, next_edges, earlier) }
+    }
 
-    var rivals = copy senders
-    rivals.swap_remove(flow.edges[awaited].message.from)
-    rival = overtaking.find_rival(flow, awaited, rivals) else continue
+    if not suspects.has(awaited) { continue }
+    rival = overtaking.find_rival(flow, roles, awaited, senders) else continue
     mistaken = next_edges.first_where(edge => flow.edges[edge].message.from == rival)
       else panic("a rival is one of the senders")
     return (:event_at(awaited), :event_at(mistaken))
   }
 
   none
+}
+
+// Returns the edges' senders, or none if they all have the same one.
+fn several_senders<Role: Name, Label: Name>(
+  flow: Flow<Role, Label>,
+  roles: Set<Role>,
+  edges: [EdgeId],
+) -> BitSet? {
+  proved require flow.is_among(roles) and are_edges(flow, edges)
+  claim never panics
+  claim terminates
+  claim if result is some(senders) {
+    every role in roles {
+      is_in(roles, senders, role) == any edge in edges { flow.edges[edge].message.from == role }
+    }
+  } else {
+    every edge in edges {
+      flow.edges[edge].message.from == flow.edges[edges[0]].message.from
+    }
+  }
+
+  sender = flow.edges[try edges.first()].message.from
+  if edges.all(edge => flow.edges[edge].message.from == sender) { return none }
+  BitSet.of(edges.map(edge => bit_of(roles, flow.edges[edge].message.from)))
 }

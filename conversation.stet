@@ -100,12 +100,16 @@ pub fn project<Role: Name, Label: Name>(steps: [Step<Role, Label>]) -> Protocol<
 
   graph = flow.build(steps) catch e { fail :malformed(e) }
   roles = graph.roles()
-  machines = roles.map(role => Frozen.of(projection.machine_for(graph, role))) catch e {
+  machines = roles.map(role => Frozen.of(projection.machine_for(graph, roles, role))) catch e {
     proof unseen_choice.is_true_of_description(e, graph, steps)
     fail :unseen_choice(e)
   }
 
   protocol = Protocol { roles_in_order: roles, machines }
+
+  // Each role has a machine that follows the graph.
+  prove every own in protocol.machines { projection.follows_every_run(graph, own.role, own.states) }
+  prove every role in protocol.roles_in_order { protocol.machine_of(role) is not none }
   prove protocol.is_projection_of(graph)
   prove every run: Run<Role, Label> {
     every role: Role {

@@ -114,6 +114,11 @@ pub spec fn Flow.next(self, node: NodeId, message: Message<Role, Label>) -> Node
   @edges.first_where(edge => edge.source == node and edge.message == message)?.target
 }
 
+// Every sender and receiver is one of these.
+pub spec fn Flow.is_among(self, roles: Set<Role>) -> Bool {
+  every edge in @edges { roles.has(edge.message.from) and roles.has(edge.message.to) }
+}
+
 // Returns the roles in the order in which the description first mentions them.
 pub fn Flow.roles(self) -> Set<Role> {
   claim every role: Role {

@@ -2,83 +2,129 @@
 // only right if none of the others can get a later message to it before then.
 part proofs/overtaking
 
+import bitset { BitSet }
 import ./description { Message, Name }
 import ./flow { Edge, EdgeId, Flow, NodeId }
 import ./runs { Run }
 
-// Supposes that the awaited edge's message is slow. Returns a rival that could send to the same
-// role in the meantime, if there is one.
+// Supposes that the awaited edge's message is slow. Returns a rival among the other senders that
+// could send to the same role in the meantime, if there is one.
 //
 // Until the role reads that message it sends nothing, which holds up whoever waits for it, and so
 // on. Where branches join, a role only counts as held up if it is in all of them. That may find a
 // rival that no single run has, but tracking each run would take exponential time.
+//
+// A set of roles is copied at every step, so it's held as the bits of their positions in `roles`.
 internal fn find_rival<Role: Name, Label: Name>(
   flow: Flow<Role, Label>,
+  roles: Set<Role>,
   awaited: EdgeId,
-  rivals: Set<Role>,
+  senders: BitSet,
 ) -> Role? {
-  proved require awaited < flow.edges.size
+  proved require awaited < flow.edges.size and flow.is_among(roles)
   claim never panics
   claim terminates
-  claim if result is some(rival) { rivals.has(rival) }
-  claim if result is none {
-    awaited < flow.edges.size
-      and every rival in rivals { cannot_overtake(flow, flow.edges[awaited], rival) }
+  claim if result is some(rival) {
+    is_in(roles, senders, rival) and rival != flow.edges[awaited].message.from
   }
 
+  claim if result is none { outruns(flow, roles, awaited, senders) }
+
+  var rivals = copy senders
+  rivals.remove(bit_of(roles, flow.edges[awaited].message.from))
   role = flow.edges[awaited].message.to
   first = flow.edges[awaited].target
-  var held_up = Map.of_pairs([(first, Set.of([role]))]), pending = Deque<NodeId>()
-  pending.push_back(first)
-  while pending.pop_front() is some(node) {
-    invariant held_up.get(first) is some(held) and every who in held { who == role }
+  var held_up = Map.of_pairs([(first, BitSet.of([bit_of(roles, role)]))]), pending = Heap<NodeId>()
+  pending.push(first, is_earlier)
+  while pending.pop(is_earlier) is some(node) {
+    invariant held_up.get(first) is some(held) and every who in roles {
+      if is_in(roles, held, who) { who == role }
+    }
+
     invariant every edge in flow.edges {
-      pending.has(edge.source) or is_handled(held_up, role, rivals, edge)
+      pending.items().has(edge.source) or is_handled(roles, held_up, role, rivals, edge)
     }
 
     // A node is only queued if it's new, or if fewer roles are held up there.
-    invariant every id, _ in held_up { id < flow.nodes.size }
-    invariant every id in pending { held_up.has(id) }
-    decreases (flow.nodes.size - held_up.size, total_held(held_up) + pending.size)
+    invariant every id, held in held_up { id < flow.nodes.size and is_below(held, roles.size) }
+    invariant every id in pending.items() { held_up.has(id) }
+    decreases (flow.nodes.size - held_up.size, total_held(held_up, roles.size) + pending.size)
 
     spec reached = held_up.size
-    spec work = total_held(held_up) + pending.size
+    spec work = total_held(held_up, roles.size) + pending.size
     for at, exit in flow.nodes[node].exits {
-      invariant held_up.has(node) and every id, _ in held_up { id < flow.nodes.size }
-      invariant every id in pending { held_up.has(id) }
+      invariant held_up.has(node)
+      invariant every id, held in held_up { id < flow.nodes.size and is_below(held, roles.size) }
+      invariant every id in pending.items() { held_up.has(id) }
       invariant held_up.size > reached
-        or (held_up.size == reached and total_held(held_up) + pending.size <= work)
-      invariant held_up.get(first) is some(held) and every who in held { who == role }
+        or (held_up.size == reached and total_held(held_up, roles.size) + pending.size <= work)
+      invariant held_up.get(first) is some(held) and every who in roles {
+        if is_in(roles, held, who) { who == role }
+      }
+
       invariant every id, edge in flow.edges {
-        pending.has(edge.source)
+        pending.items().has(edge.source)
           or flow.nodes[node].exits[at..].has(id)
-          or is_handled(held_up, role, rivals, edge)
+          or is_handled(roles, held_up, role, rivals, edge)
       }
 
       edge = flow.edges[exit]
+      sender = bit_of(roles, edge.message.from)
       var waiting = held_up[node]
-      if waiting.has(edge.message.from) {
-        waiting.add(edge.message.to)
-      } else if edge.message.to == role and rivals.has(edge.message.from) {
+      if waiting.has(sender) {
+        waiting.add(bit_of(roles, edge.message.to))
+      } else if edge.message.to == role and rivals.has(sender) {
         return edge.message.from
       }
 
       if waiting.has_all(rivals) { continue }
-      if narrow(edit held_up, edge.target, waiting) { pending.push_back(edge.target) }
+      if narrow(edit held_up, edge.target, waiting, proof_only(roles.size)) {
+        pending.push(edge.target, is_earlier)
+      }
     }
 
     proof flow.has_few_nodes(held_up.keys())
   }
 
-  prove every rival in rivals { cannot_overtake(flow, flow.edges[awaited], rival) } by {
+  prove every rival in roles {
+    if is_in(roles, rivals, rival) { cannot_overtake(flow, flow.edges[awaited], rival) }
+  } by {
     prove every run: Run<Role, Label> {
       flow.after(first, run.messages) is none or not overtakes(role, rival, run.messages)
     } by {
-      search_covers_run(flow, held_up, role, rivals, first, rival, run.messages)
+      search_covers_run(flow, roles, held_up, role, rivals, first, rival, run.messages)
     }
   }
 
   none
+}
+
+// Nodes are numbered as they're written, so this finishes all of a choice's branches before it goes
+// past their join. In any other order, what follows might be searched again for each branch.
+fn is_earlier(one: NodeId, other: NodeId) -> Bool { one < other }
+
+internal fn bit_of<Role: Name>(roles: Set<Role>, role: Role) -> Size {
+  proved require roles.has(role)
+
+  roles.position(role) else panic("it's one of the roles")
+}
+
+pub spec fn is_in<Role: Name>(roles: Set<Role>, bits: BitSet, role: Role) -> Bool {
+  roles.position(role) is some(bit) and bits.has(bit)
+}
+
+// None of the other senders can overtake the edge's message.
+pub spec fn outruns<Role: Name, Label: Name>(
+  flow: Flow<Role, Label>,
+  roles: Set<Role>,
+  awaited: EdgeId,
+  senders: BitSet,
+) -> Bool {
+  awaited < flow.edges.size and every rival in roles {
+    if is_in(roles, senders, rival) and rival != flow.edges[awaited].message.from {
+      cannot_overtake(flow, flow.edges[awaited], rival)
+    }
+  }
 }
 
 // However the conversation goes on after the edge, the rival can't send to the edge's receiver
@@ -119,20 +165,22 @@ pub spec fn waits_for<Role: Name, Label: Name>(
 }
 
 // Records one way of reaching a node, and returns whether that changed what's known of it.
-fn narrow<Role: Name>(
-  edit held_up: Map<NodeId, Set<Role>>,
+fn narrow(
+  edit held_up: Map<NodeId, BitSet>,
   node: NodeId,
-  take waiting: Set<Role>,
+  take waiting: BitSet,
+  bits: ProofOnly<Size>,
 ) -> Bool {
+  proved require every _, held in held_up { is_below(held, bits) }
   claim held_up.size == old held_up.size + if (old held_up).has(node) { 0 } else { 1 }
   claim if (old held_up).has(node) {
-    total_held(held_up) + (if result { 1 } else { 0 }) <= total_held(old held_up)
+    total_held(held_up, bits) + (if result { 1 } else { 0 }) <= total_held(old held_up, bits)
   }
 
   claim result or (old held_up).has(node)
-  claim held_up.get(node) is some(known) and waiting.has_all(known)
-  claim if (old held_up).get(node) is some(known) { known.has_all(held_up[node]) }
-  claim result or ((old held_up).get(node) is some(known) and held_up[node].has_all(known))
+  claim held_up.get(node) is some(known) and is_within(known, waiting)
+  claim if (old held_up).get(node) is some(known) { is_within(held_up[node], known) }
+  claim result or identical(held_up, old held_up)
   claim every other: NodeId {
     other == node or identical(held_up.get(other), (old held_up).get(other))
   }
@@ -142,7 +190,9 @@ fn narrow<Role: Name>(
     return true
   }
 
-  before = known.size
+  if waiting.has_all(known) { return false }
+  spec before = known
   known.retain_all(waiting)
-  known.size < before
+  proof fewer_bits(known, before, bits)
+  true
 }

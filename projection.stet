@@ -14,9 +14,10 @@ import ./view { View, leads }
 // Fails if the role would have to act on a choice that it wasn't told about.
 internal fn machine_for<Role: Name, Label: Name>(
   flow: Flow<Role, Label>,
+  roles: Set<Role>,
   role: Role,
 ) -> Machine<Role, Label> {
-  proved require start < flow.nodes.size
+  proved require start < flow.nodes.size and flow.is_among(roles)
   claim never panics
   claim terminates
   claim if fails unseen { unseen.is_true_in(flow) }
@@ -37,6 +38,10 @@ internal fn machine_for<Role: Name, Label: Name>(
 
     proof few_states(flow, role, found)
     states.push(found.transitions(flow, role, states.size))
+  }
+
+  if conflict.find_race(flow, roles, found.next_edges.keys()) is some((id, futures)) {
+    fail unseen_choice.explain(flow, role, found.history(found.arrivals[id]), futures)
   }
 
   prove every run: Run<Role, Label> { follows(flow, role, states, run.messages) } by {

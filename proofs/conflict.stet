@@ -1,18 +1,46 @@
 // Why each event suits each node in view, if there's no conflict.
 part of conflict
 
-// The edges aren't a mix of sends and receives, and none of their senders can overtake another.
+// The edges aren't a mix of sends and receives.
 pub spec fn agree<Role: Name, Label: Name>(
   flow: Flow<Role, Label>,
   role: Role,
   next_edges: [EdgeId],
 ) -> Bool {
   every one in next_edges {
-    is_safe_to_await(flow, next_edges, one) and every other in next_edges {
+    every other in next_edges {
       one < flow.edges.size
         and other < flow.edges.size
         and (flow.edges[one].message.from != role or flow.edges[other].message.to != role)
     }
+  }
+}
+
+pub spec fn are_edges<Role: Name, Label: Name>(flow: Flow<Role, Label>, edges: [EdgeId]) -> Bool {
+  every edge in edges { edge < flow.edges.size }
+}
+
+// None of the edges' senders can overtake another.
+pub spec fn has_no_race<Role: Name, Label: Name>(
+  flow: Flow<Role, Label>,
+  next_edges: [EdgeId],
+) -> Bool {
+  every awaited in next_edges { is_safe_to_await(flow, next_edges, awaited) }
+}
+
+// The awaited edge is listed with each of the state's other senders.
+spec fn lists_rivals<Role: Name, Label: Name>(
+  flow: Flow<Role, Label>,
+  roles: Set<Role>,
+  contested: Map<EdgeId, BitSet>,
+  next_edges: [EdgeId],
+  awaited: EdgeId,
+) -> Bool {
+  awaited < flow.edges.size and every other in next_edges {
+    other < flow.edges.size
+      and (flow.edges[other].message.from == flow.edges[awaited].message.from
+        or (contested.get(awaited) is some(senders)
+          and is_in(roles, senders, flow.edges[other].message.from)))
   }
 }
 
@@ -62,6 +90,7 @@ pub proof fn event_suits<Role: Name, Label: Name>(
 ) {
   require seen.is_closed(flow, role), seen.is_sound(flow, role), seen.nodes.has(node)
   require is_settled(flow, role, seen), agree(flow, role, seen.visible), seen.visible.has(id)
+  require has_no_race(flow, seen.visible)
   claim id < flow.edges.size
     and view.event_of(role, flow.edges[id].message) is some(event)
     and suits(flow, role, node, event)

@@ -114,6 +114,7 @@ proof fn run_is_followed<Role: Name, Label: Name>(
 ) {
   require states.size == found.next_edges.size, found.tracks(flow, role, 0, start)
   require found.is_sound(flow, role)
+  require every edges in found.next_edges { conflict.has_no_race(flow, edges) }
   require every id, state in states { found.is_complete(flow, role, id, state) }
   claim follows(flow, role, states, run)
 
@@ -138,6 +139,7 @@ proof fn covered_node_is_suited<Role: Name, Label: Name>(
 ) {
   require covers(flow, role, next_edges, node),
     conflict.agree(flow, role, next_edges),
+    conflict.has_no_race(flow, next_edges),
     next_edges.has(edge)
   claim edge < flow.edges.size
     and view.event_of(role, flow.edges[edge].message) is some(event)

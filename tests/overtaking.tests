@@ -108,3 +108,56 @@ test "a role may wait for three peers if both rivals are held up" {
 
   expect conversation.project(steps).monitor("c").waiting_for() == ["b", "d", "a"]
 }
+
+// The boss may have the role hear from this peer first.
+fn maybe_asks(peer: Text) -> Step<Text, Text> {
+  :choice("boss", [
+    Branch {
+      to: peer,
+      label: "ask",
+      steps: [:message(peer, "role", "answer"), :message("role", "boss", "ok")],
+    },
+    Branch { to: peer, label: "rest" },
+  ])
+}
+
+// The role holds up one of two peers, and the boss lets the other go.
+fn holds_up(held: Text, free: Text) -> Branch<Text, Text> {
+  Branch {
+    to: "role",
+    label: held,
+    steps: [:message("role", held, "go"), :message("boss", free, "go")],
+  }
+}
+
+test "a message that's awaited in two states only has to outrun each one's own rivals" {
+  mornings = [("early", "late"), ("late", "early")].map(((asked, other)) => Branch<Text, Text> {
+    to: "role",
+    label: "{asked}",
+    steps: [maybe_asks("{asked}"), :message("boss", "{other}", "rest")],
+  })
+
+  // Either way, "late" has to wait for the role before it sends again.
+  protocol = conversation.project<Text, Text>([
+    :choice("boss", mornings),
+    :message("boss", "main", "ask"),
+    :message("main", "role", "answer"),
+    :choice("boss", [holds_up("late", "helper"), holds_up("helper", "late")]),
+    :message("helper", "late", "done"),
+    :message("late", "role", "done"),
+  ])
+
+  var monitor = protocol.monitor("role")
+  monitor.receive("boss", "late")
+  expect monitor.waiting_for() == ["late", "main"]
+}
+
+test "a race is found among more roles than one word has bits for" {
+  crowd: List<Step<Text, Text>> =
+    List.filled_by(each(59..66), n => :message("a", "extra {n}", "hi"))
+  held = three_informants([:message("c", "d", "ack"), :message("d", "c", "y")])
+  expect conversation.project(crowd + held) succeeds
+  expect conversation.project(
+    crowd + three_informants([:message("d", "c", "y")])
+  ) fails :unseen_choice(_)
+}
