@@ -24,6 +24,18 @@ fn wide(count: Size) -> Steps {
   [:loop("menu", [:choice(0, requests)])]
 }
 
+// A menu of requests that get no reply, and then a long job that the client doesn't see.
+fn fire_and_forget(count: Size) -> Steps {
+  requests = List.filled_by(count, label => Branch<Int, Int> {
+    to: 1,
+    label,
+    steps: [:message(1, 2, label)],
+  })
+
+  job: Steps = List.filled_by(count, label => :message(2, 1, label))
+  [:loop("menu", [Step.choice(0, requests)] + job + [:repeat("menu")])]
+}
+
 // Choices in a row, which allow 2^count runs. A third role only hears that they're over.
 fn forks(count: Size) -> Steps {
   fork: Step<Int, Int> = :choice(0, [Branch { to: 1, label: 0 }, Branch { to: 1, label: 1 }])
@@ -87,6 +99,7 @@ fn main() {
   check("100,000 messages", long(100_000), role: 0, states: 100_001)
   check("1,000 roles", ring(1_000), role: 0, states: 2)
   check("1,000 branches", wide(1_000), role: 2, states: 1)
+  check("1,500 requests with no reply", fire_and_forget(1_500), role: 0, states: 1)
   check("10,000 choices in a row", forks(10_000), role: 2, states: 2)
   check("10,000 nested choices", deep(10_000), role: 1, states: 10_001)
   check("300 workers", farm(300), role: 1, states: 2)
