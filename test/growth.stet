@@ -4,10 +4,17 @@
 import conversation { Branch, Step }
 import tasks
 
-const jobs = 1_000
-const time_limit = 10s
+// About five times what the slowest mix needs.
+const time_per_pair_of_messages = 1us
 
 type Steps = List<Step<Text, Text>>
+
+// How a job is done.
+type Style =
+  // It has its own worker, and a checker hears from whichever worker that was.
+  | checked
+  // It's passed to a queue, and the boss hears no more of it.
+  | queued
 
 // How the boss gets through the jobs, in each round.
 type Order =
@@ -19,21 +26,23 @@ type Order =
   | back_and_forth
 
 // What follows the jobs.
-type Ending = nothing | broadcast
+type Ending = nothing | broadcast | bookkeeping
 
-fn description(order: Order, ending: Ending) -> Steps {
-  [:loop("round", work(order) + last_steps(ending) + [:repeat("round")])]
+fn description(style: Style, order: Order, ending: Ending, jobs: Size) -> Steps {
+  [:loop("round", work(style, order, jobs) + last_steps(ending, jobs) + [:repeat("round")])]
 }
 
-fn work(order: Order) -> Steps {
+fn work(style: Style, order: Order, jobs: Size) -> Steps {
   match order {
-    :any_one => [:choice("boss", List.filled_by(jobs, n => job(n)))]
-    :each_or_long_skip => List.filled_by(jobs, n => :choice("boss", [job(n), skip(n, notes: 3)]))
-    :each_or_short_skip => List.filled_by(jobs, n => :choice("boss", [job(n), skip(n, notes: 0)]))
+    :any_one => [:choice("boss", List.filled_by(jobs, n => job(style, n)))]
+    :each_or_long_skip =>
+      List.filled_by(jobs, n => :choice("boss", [job(style, n), skip(n, notes: 3)]))
+    :each_or_short_skip =>
+      List.filled_by(jobs, n => :choice("boss", [job(style, n), skip(n, notes: 0)]))
     :back_and_forth => {
       var later: Steps = []
       for n in reverse 0..jobs {
-        var forth = job(n)
+        var forth = job(style, n)
         forth.steps.append(later)
         back = Branch<Text, Text> {
           to: "log",
@@ -49,12 +58,18 @@ fn work(order: Order) -> Steps {
   }
 }
 
-// The checker hears from whichever worker had a job.
-fn job(n: Int) -> Branch<Text, Text> {
-  Branch {
-    to: "worker {n}",
-    label: "work",
-    steps: [:message("worker {n}", "checker", "done"), :message("checker", "boss", "good")],
+fn job(style: Style, n: Int) -> Branch<Text, Text> {
+  match style {
+    :checked => Branch {
+      to: "worker {n}",
+      label: "work",
+      steps: [:message("worker {n}", "checker", "done"), :message("checker", "boss", "good")],
+    }
+    :queued => Branch {
+      to: "queue",
+      label: "job {n}",
+      steps: [:message("queue", "store", "job {n}")],
+    }
   }
 }
 
@@ -66,14 +81,24 @@ fn skip(n: Int, notes: Size) -> Branch<Text, Text> {
   }
 }
 
-fn last_steps(ending: Ending) -> Steps {
+fn last_steps(ending: Ending, jobs: Size) -> Steps {
   match ending {
     :nothing => []
     :broadcast => List.filled_by(jobs, n => :message("boss", "worker {n}", "rest"))
+    :bookkeeping => List.filled_by(jobs, n => :message("clerk", "archive", "entry {n}"))
   }
 }
 
-fn is_quick(name: Str, steps: Steps) -> Bool {
+fn message_count(steps: Steps) -> Int {
+  steps.sum(step => match step {
+    :message(_, _, _) => 1
+    :choice(_, branches) => branches.sum(branch => 1 + message_count(branch.steps))
+    :loop(_, body) => message_count(body)
+    :repeat(_) => 0
+  })
+}
+
+fn is_quick(name: Str, steps: Steps, time_limit: Duration) -> Bool {
   began = Clock.monotonic()
   tasks.isolated(limits: tasks.Limits { cpu: :total(time_limit) }, () => {
     _ = conversation.project(steps)
@@ -82,17 +107,25 @@ fn is_quick(name: Str, steps: Steps) -> Bool {
     return false
   }
 
-  Console.print("{name}: {Clock.monotonic() - began}")
+  Console.print("{name}: {Clock.monotonic() - began} of {time_limit}")
   true
 }
 
 fn main() {
   var slow = 0
-  for order in Order.all {
-    for ending in Ending.all {
-      if not is_quick("{order}, {ending}", description(order, ending)) { slow += 1 }
+  for style in Style.all {
+    for order in Order.all {
+      for ending in Ending.all {
+        steps = description(style, order, ending, jobs: 600)
+        time_limit = time_per_pair_of_messages * message_count(steps).pow(2)
+        if not is_quick("{style}, {order}, {ending}", steps, time_limit) { slow += 1 }
+      }
     }
   }
+
+  // Copying a set of roles is quick enough that its cost only stands out with more of them.
+  crowd = description(:checked, :any_one, :broadcast, jobs: 1_000)
+  if not is_quick("a broadcast to 1,000 workers", crowd, 10s) { slow += 1 }
 
   if slow > 0 { panic("{slow} descriptions took too long") }
 }
