@@ -85,17 +85,18 @@ internal fn among<Role: Name, Label: Name>(
   role: Role,
   next_edges: [EdgeId],
 ) -> Conflict? {
-  proved require every edge in next_edges { edge < flow.edges.size }
+  proved require are_edges(flow, next_edges)
   claim never panics
   claim terminates
   claim if result is none { agree(flow, role, next_edges) }
   claim if result is some(conflict) { are_distinct(flow, next_edges, conflict) }
 
-  doubt_about_turn(flow, role, next_edges)
+  doubt_about_turn(flow, role, next_edges) else doubt_about_send(flow, role, next_edges)
 }
 
-// Looks for a conflict between those edges and a node that the conversation may be at.
-internal fn within_view<Role: Name, Label: Name>(
+// A role with something left to do must be needed wherever the conversation is. Otherwise it might
+// wait forever, or send what nobody reads.
+internal fn doubt_about_finishing<Role: Name, Label: Name>(
   flow: Flow<Role, Label>,
   role: Role,
   seen: View,
@@ -106,22 +107,10 @@ internal fn within_view<Role: Name, Label: Name>(
   claim if result is none { is_settled(flow, role, seen) }
   claim if result is some(conflict) { is_real(flow, role, seen, conflict) }
 
-  if seen.visible.is_empty() { return none }
-  doubt_about_finishing(flow, role, seen) else doubt_about_send(flow, role, seen)
-}
-
-// A role with something left to do must be needed wherever the conversation is. Otherwise it might
-// wait forever, or send what nobody reads.
-fn doubt_about_finishing<Role: Name, Label: Name>(
-  flow: Flow<Role, Label>,
-  role: Role,
-  seen: View,
-) -> Conflict? {
-  proved require seen.is_closed(flow, role) and seen.is_sound(flow, role)
-
-  node = try seen.node_cut_off_from(flow, proof_only(role), seen.visible)
+  next = try seen.visible.first()
+  node = try seen.cut_off_node(flow, proof_only(role))
   proof cut_off_is_not_needed(flow, role, seen, node)
-  (:event_at(seen.visible[0]), :finished_at(node))
+  (:event_at(next), :finished_at(node))
 }
 
 // A role must know whether to send or to wait.
@@ -135,36 +124,54 @@ fn doubt_about_turn<Role: Name, Label: Name>(
   (:event_at(send), :event_at(receive))
 }
 
-// Whatever a role may send must be right wherever the conversation is.
+// Whatever a role may send must be right wherever the conversation is. Nothing happens behind its
+// back once it's the sender, so each node at which it's next to send has to offer all its messages.
 fn doubt_about_send<Role: Name, Label: Name>(
   flow: Flow<Role, Label>,
   role: Role,
-  seen: View,
+  next_edges: [EdgeId],
 ) -> Conflict? {
-  proved require seen.is_closed(flow, role) and seen.is_sound(flow, role)
-  proved require every node, _ in seen.nodes { reaches(flow, role, node, seen.visible) }
+  proved require are_edges(flow, next_edges)
   claim never panics
   claim terminates
-  claim if result is some(conflict) { are_distinct(flow, seen.visible, conflict) }
-  claim if result is none {
-    every edge in seen.visible { is_safe_to_send(flow, role, seen, edge) }
-  }
+  claim if result is some(conflict) { are_distinct(flow, next_edges, conflict) }
+  claim if result is none { has_same_sends(flow, role, next_edges) }
 
-  groups = view.by_event(flow, role, seen.visible)
-  for event, edges in groups {
-    invariant every done, group in groups {
-      _rest.has(done)
-        or done is :receive(_, _)
-        or every node, _ in seen.nodes { reaches(flow, role, node, group) }
+  // The first send of each message, and the first from each node.
+  var by_message = Map<Message<Role, Label>, EdgeId>(), by_node = Map<NodeId, EdgeId>()
+  var offered = Set<(NodeId, Message<Role, Label>)>()
+  for at, id in next_edges {
+    invariant every message, send in by_message {
+      next_edges.has(send) and flow.edges[send].message == message
     }
 
-    if event is :send(_, _)
-        and seen.node_cut_off_from(flow, proof_only(role), edges) is some(node) {
-      there = view.look(flow, role, [node])
-      proof view.inner_view(flow, role, seen, node, there)
-      instead = there.visible.first() else panic("the role is needed there")
-      prove not edges.has(instead)
-      return (:event_at(edges[0]), :event_at(instead))
+    invariant every node, send in by_node {
+      next_edges.has(send)
+        and flow.edges[send].source == node
+        and offered.has((node, flow.edges[send].message))
+    }
+
+    invariant every offer in offered { flow.next(offer.0, offer.1) is not none }
+    invariant every send in next_edges[..at] {
+      flow.edges[send].message.from != role
+        or (by_message.has(flow.edges[send].message) and by_node.has(flow.edges[send].source))
+    }
+
+    edge = flow.edges[id]
+    if edge.message.from != role { continue }
+    offered.add((edge.source, edge.message))
+    _ = by_message.position_or_insert(edge.message, id)
+    _ = by_node.position_or_insert(edge.source, id)
+  }
+
+  // This stops at the first pair that isn't offered, so it has no more steps than there are sends.
+  for message, wanted in by_message {
+    invariant every done, _ in by_message {
+      _rest.has(done) or every node, _ in by_node { offered.has((node, done)) }
+    }
+
+    for node, instead in by_node {
+      if not offered.has((node, message)) { return (:event_at(wanted), :event_at(instead)) }
     }
   }
 

@@ -89,28 +89,26 @@ internal fn look<Role: Name, Label: Name>(
   view
 }
 
-// Returns a node in view from which no hidden messages lead to any of the goals, if there is one.
-internal fn View.node_cut_off_from<Role: Name, Label: Name>(
+// Returns a node in view from which no hidden messages lead to a visible edge, if there is one.
+internal fn View.cut_off_node<Role: Name, Label: Name>(
   self,
   flow: Flow<Role, Label>,
   role: ProofOnly<Role>,
-  goals: [EdgeId],
 ) -> NodeId? {
   proved require @is_closed(flow, role) and @is_sound(flow, role)
-  proved require every goal in goals { @visible.has(goal) }
   claim never panics
   claim terminates
   claim if result is some(node) {
-    @nodes.has(node) and not reaches(flow, role, node, goals)
+    @nodes.has(node) and not reaches(flow, role, node, @visible)
   } else {
-    every node, _ in @nodes { reaches(flow, role, node, goals) }
+    every node, _ in @nodes { reaches(flow, role, node, @visible) }
   }
 
-  var leading = Set.of(goals.map(goal => flow.edges[goal].source)), done = 0
-  prove every node in leading { reaches(flow, role, node, goals) } by { stays(flow, role, node) }
+  var leading = Set.of(@visible.map(goal => flow.edges[goal].source)), done = 0
+  prove every node in leading { reaches(flow, role, node, @visible) } by { stays(flow, role, node) }
   while done < leading.size {
-    invariant every goal in goals { leading.has(flow.edges[goal].source) }
-    invariant every node in leading { @nodes.has(node) and reaches(flow, role, node, goals) }
+    invariant every goal in @visible { leading.has(flow.edges[goal].source) }
+    invariant every node in leading { @nodes.has(node) and reaches(flow, role, node, @visible) }
     invariant every i in 0..done {
       every source in @nodes[leading.key_at(i)] { leading.has(source) }
     }
@@ -118,8 +116,10 @@ internal fn View.node_cut_off_from<Role: Name, Label: Name>(
     decreases flow.nodes.size - done
 
     proof flow.has_few_nodes(leading.keys())
-    prove every source in @nodes[leading.key_at(done)] { reaches(flow, role, source, goals) } by {
-      source_reaches(flow, role, source, leading.key_at(done), goals)
+    prove every source in @nodes[leading.key_at(done)] {
+      reaches(flow, role, source, @visible)
+    } by {
+      source_reaches(flow, role, source, leading.key_at(done), @visible)
     }
 
     leading.extend(@nodes[leading.key_at(done)])
@@ -132,7 +132,7 @@ internal fn View.node_cut_off_from<Role: Name, Label: Name>(
 
   for node, _ in @nodes {
     if not leading.has(node) {
-      proof is_cut_off(flow, role, self, leading, node, goals)
+      proof is_cut_off(flow, role, self, leading, node, @visible)
       return node
     }
   }

@@ -1,8 +1,22 @@
 // Why each event suits each node in view, if there's no conflict.
 part of conflict
 
-// The edges aren't a mix of sends and receives.
+// The edges aren't a mix of sends and receives, and each send is allowed wherever another is.
 pub spec fn agree<Role: Name, Label: Name>(
+  flow: Flow<Role, Label>,
+  role: Role,
+  next_edges: [EdgeId],
+) -> Bool {
+  has_same_sends(flow, role, next_edges) and every one in next_edges {
+    every other in next_edges {
+      one < flow.edges.size
+        and other < flow.edges.size
+        and (flow.edges[one].message.from != role or flow.edges[other].message.to != role)
+    }
+  }
+}
+
+spec fn has_same_sends<Role: Name, Label: Name>(
   flow: Flow<Role, Label>,
   role: Role,
   next_edges: [EdgeId],
@@ -11,7 +25,9 @@ pub spec fn agree<Role: Name, Label: Name>(
     every other in next_edges {
       one < flow.edges.size
         and other < flow.edges.size
-        and (flow.edges[one].message.from != role or flow.edges[other].message.to != role)
+        and (flow.edges[one].message.from != role
+          or flow.edges[other].message.from != role
+          or flow.next(flow.edges[other].source, flow.edges[one].message) is not none)
     }
   }
 }
@@ -56,29 +72,13 @@ spec fn is_safe_to_await<Role: Name, Label: Name>(
   }
 }
 
-// From every node in view, the role is needed if it is from any, and can make each of its sends.
+// From every node in view, the role is needed if it is from any.
 pub spec fn is_settled<Role: Name, Label: Name>(
   flow: Flow<Role, Label>,
   role: Role,
   seen: View,
 ) -> Bool {
-  (seen.visible.is_empty()
-      or every node, _ in seen.nodes { reaches(flow, role, node, seen.visible) })
-    and every edge in seen.visible { is_safe_to_send(flow, role, seen, edge) }
-}
-
-spec fn is_safe_to_send<Role: Name, Label: Name>(
-  flow: Flow<Role, Label>,
-  role: Role,
-  seen: View,
-  id: EdgeId,
-) -> Bool {
-  id < flow.edges.size
-    and (flow.edges[id].message.from != role or every node, _ in seen.nodes {
-      any edge in flow.edges {
-        edge.message == flow.edges[id].message and leads(flow, role, node, [], edge.source)
-      }
-    })
+  seen.visible.is_empty() or every node, _ in seen.nodes { reaches(flow, role, node, seen.visible) }
 }
 
 pub proof fn event_suits<Role: Name, Label: Name>(
@@ -99,18 +99,6 @@ pub proof fn event_suits<Role: Name, Label: Name>(
   prove every exit, edge in flow.edges {
     if edge.source == node and edge.message.involves(role) { seen.visible.has(exit) }
   }
-
-  prove every exit, edge in flow.edges {
-    if edge.source == node and edge.message.from == role {
-      flow.next(node, flow.edges[id].message) is not none
-    }
-  } by {
-    prove every other in flow.edges {
-      if leads(flow, role, node, [], other.source) { other.source == node }
-    } by {
-      sender_is_waited_for(flow, role, exit, other.source)
-    }
-  }
 }
 
 proof fn reaching_is_needed<Role: Name, Label: Name>(
@@ -125,40 +113,6 @@ proof fn reaching_is_needed<Role: Name, Label: Name>(
   goal = seen.visible.first_where(each => leads(flow, role, node, [], flow.edges[each].source))
     else return
   view.then_edge(flow, role, node, [], goal)
-}
-
-// Nothing happens behind the role's back while it's the role's turn to send.
-proof fn sender_is_waited_for<Role: Name, Label: Name>(
-  flow: Flow<Role, Label>,
-  role: Role,
-  id: EdgeId,
-  to: NodeId,
-) {
-  require id < flow.edges.size, flow.edges[id].message.from == role
-  require leads(flow, role, flow.edges[id].source, [], to)
-  claim to == flow.edges[id].source
-
-  prove every run: Run<Role, Label> {
-    if flow.after(flow.edges[id].source, run.messages) is not none and run.messages.size > 0 {
-      events_of(role, run.messages).size > 0
-    }
-  } by {
-    sender_goes_first(flow, role, id, run.messages)
-  }
-}
-
-proof fn sender_goes_first<Role: Name, Label: Name>(
-  flow: Flow<Role, Label>,
-  role: Role,
-  id: EdgeId,
-  run: [Message<Role, Label>],
-) {
-  require id < flow.edges.size, flow.edges[id].message.from == role
-  claim if flow.after(flow.edges[id].source, run) is not none and run.size > 0 {
-    events_of(role, run).size > 0
-  }
-
-  if run.size > 0 { sender_goes_first(flow, role, id, run[..run.size - 1]) }
 }
 
 proof fn cut_off_is_not_needed<Role: Name, Label: Name>(

@@ -216,29 +216,6 @@ proof fn stays_in_view<Role: Name, Label: Name>(
   }
 }
 
-// The view from one node of a larger view has some of that one's edges.
-pub proof fn inner_view<Role: Name, Label: Name>(
-  flow: Flow<Role, Label>,
-  role: Role,
-  outer: View,
-  node: NodeId,
-  inner: View,
-) {
-  require outer.is_closed(flow, role), outer.is_sound(flow, role), outer.nodes.has(node)
-  require inner.is_closed(flow, role), inner.is_sound(flow, role), inner.nodes.has(node)
-  require every other, _ in inner.nodes { leads(flow, role, node, [], other) }
-  claim every edge in inner.visible { outer.visible.has(edge) }
-  claim if reaches(flow, role, node, outer.visible) { inner.visible.size > 0 }
-
-  prove every edge in inner.visible { outer.visible.has(edge) } by {
-    stays_in_view(flow, role, outer, node, flow.edges[edge].source)
-  }
-
-  goal = outer.visible.first_where(edge => leads(flow, role, node, [], flow.edges[edge].source))
-    else return
-  stays_in_view(flow, role, inner, node, flow.edges[goal].source)
-}
-
 pub proof fn sees_nothing<Role: Name, Label: Name>(
   flow: Flow<Role, Label>,
   role: Role,
