@@ -276,11 +276,7 @@ fn doubt_about_sender<Role: Name, Label: Name>(
   }
 
   senders = try several_senders(flow, roles, next_edges)
-  for at, awaited in next_edges {
-    invariant every earlier in next_edges[..at] {
-      if suspects.has(earlier) { is_safe_to_await(flow, next_edges, earlier) }
-    }
-
+  for awaited in next_edges {
     if not suspects.has(awaited) { continue }
     rival = overtaking.find_rival(flow, roles, awaited, senders) else continue
     mistaken = next_edges.first_where(edge => flow.edges[edge].message.from == rival)

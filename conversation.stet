@@ -101,15 +101,18 @@ pub fn project<Role: Name, Label: Name>(steps: [Step<Role, Label>]) -> Protocol<
   graph = flow.build(steps) catch e { fail :malformed(e) }
   roles = graph.roles()
   machines = roles.map(role => Frozen.of(projection.machine_for(graph, roles, role))) catch e {
+    // What's true of the graph's runs is true of the description's.
     proof unseen_choice.is_true_of_description(e, graph, steps)
     fail :unseen_choice(e)
   }
 
   protocol = Protocol { roles_in_order: roles, machines }
 
-  // Each role has a machine that follows the graph.
+  // Every machine follows the graph, and every role has one.
   prove every own in protocol.machines { projection.follows_every_run(graph, own.role, own.states) }
   prove every role in protocol.roles_in_order { protocol.machine_of(role) is not none }
+
+  // The lemmas below all start from this.
   prove protocol.is_projection_of(graph)
   prove every run: Run<Role, Label> {
     every role: Role {

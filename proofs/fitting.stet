@@ -203,10 +203,14 @@ proof fn stays_consistent<Role: Name, Label: Name>(
   next_move_suits(graph, protocol, run, moves, to)
   edge = Edge { source: node, message, target }
   prove history(to, past) == events_of(to, run)
+
+  // The receiver's next move was to read, from this sender or from one that can't overtake it.
   prove history(to, moves)[count] is :receive(peer, _)
     and (peer == from or cannot_overtake(graph, edge, peer))
   if history(to, moves)[count] is :receive(peer, seen) {
     run_reads_all(graph, run, peer, to)
+
+    // What it read was the first message from that peer that isn't in the run.
     prove sent_to(to, history(peer, past)).get(sent_to(to, events_of(peer, run)).size) == seen
     if peer == from {
       // It was this message, since the queue is in order.
@@ -216,8 +220,6 @@ proof fn stays_consistent<Role: Name, Label: Name>(
       } else {
         labels_only_grow(to, history(from, moves), events_of(from, run))
       }
-
-      prove seen == label
     } else {
       // It can't have come from a rival. The earlier moves fit a run that has this message, and in
       // that run the rival has to wait for the receiver.
@@ -320,6 +322,8 @@ proof fn next_move_suits<Role: Name, Label: Name>(
   node = graph.after(start, run) else return
   move_was_allowed(protocol, role, events_of(role, run).size, moves)
   event = history(role, moves)[events_of(role, run).size]
+
+  // The machine accepted the event, and it accepts only what suits the node.
   conversation.expected_event_suits(graph, protocol, role, run, event)
   if event is :receive(peer, _) {
     prove every awaited: Move<Role, Label> {
