@@ -7,6 +7,13 @@
   and leaves other peers' messages queued.
 - **Is stopping an act?** We say that it is. A role that can't tell whether it's finished or has more
   to do is rejected, since it might wait forever.
+- **Should `project` refuse a description that's too costly?** The spec gives no limit, so there's
+  none. A short description can need exponential time and memory, and very deep nesting panics.
+  README.md has the sizes. The alternative is a limit that the caller sets, with its own rejection.
+- **Which choice should be blamed when one is inside another?** We name the one at which the two runs
+  part. If the bank is charged after `card`, and after `invoice` only if the seller then agrees, that's
+  the choice of `card` or `invoice`, though telling the bank of it wouldn't be enough. The alternative
+  is to look for the innermost choice that has a conflict of its own.
 
 ## Rules that must always hold
 1. If everyone follows their machine, nobody is left waiting for a message that will never come.
@@ -21,7 +28,7 @@
    deeply for the stack.
 
 ## Other rules
-- Only a description's first problem is reported. Malformed steps come first, and then each role's
+- Only one of a description's problems is reported. Malformed steps come first, and then each role's
   unseen choices, in the order in which the roles are first mentioned. A race between a role's peers
   comes after that role's other doubts.
 - Two branches may begin with the same label if they're addressed to different roles.

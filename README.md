@@ -84,8 +84,9 @@ things at each point, from the messages that it has sent and received:
 3. That whatever it may send is right in every branch that it may be in.
 4. If it's waiting for several peers, that no later message from the wrong one can arrive first.
 
-The check is conservative, so it turns some safe conversations away. The usual cure is to send the
-role a different message in each branch.
+The check is conservative, so it turns some safe conversations away. The usual cure is for the
+chooser to send the role a different message in each branch. If a branch has choices inside it, look
+at the two runs too, since the role may need telling of one of those instead.
 
 ## Following it
 
@@ -104,11 +105,21 @@ peer's message may arrive early, and has to stay queued until then.
 | `monitor.is_finished()` | Says whether the role's part is over. |
 | `monitor.state` | The machine's current state. |
 
-Accepting an event is one hash lookup. Projecting 100,000 messages, 1,000 roles or 1,000 branches
-takes about 0.1 s, and the time can grow with the square of the last two. A machine is exponentially
-large if its role has to remember its last n messages to know where it is, and nothing limits that,
-so don't project descriptions from people you don't trust. Choices or loops that are nested a million
-deep overflow the stack, which is a panic. On a native build, 100,000 levels fit.
+## Time and size
+
+Accepting an event is one hash lookup. Projecting 100,000 messages between two roles takes about
+0.1 s. With many roles or branches, the time grows with the square of the description's size, so
+1,000 roles with 7,000 messages take a few seconds.
+
+A machine can be exponentially large, and nothing limits that, so don't project descriptions from
+people you don't trust. It happens when a role's last n messages all bear on where the conversation
+may be, even if it does the same wherever that is. Say that a logger hears `ok` or `bad` of every
+reading, and that a `bad` may begin a recheck of 22 readings. Its machine has 4 million states, and
+takes 20 s to find. The cure is to tell it when a recheck begins.
+
+Choices or loops that are nested too deeply overflow the stack, which is a panic. On a native build
+with Text for roles and labels, 80,000 levels fit and 100,000 don't. Larger types leave room for
+fewer.
 
 ## What's proved, and what's tested
 
@@ -142,14 +153,15 @@ that peer. Your transport and your participants aren't covered, and nor is a sen
 full queue.
 
 Only tested, on examples and on random descriptions with up to seven roles:
-- That a good description isn't turned away. A well-formed one is accepted if every choice is
-  announced to every role, and examples show the other merges. Nothing proves that a rejection was
-  needed.
-- Which descriptions are `:malformed`, with the flaw and its place, and that the first problem is
-  the one that's reported.
+- That a good description isn't turned away. A well-formed one is accepted if each chooser begins
+  every branch by telling all the other roles which it is, and examples show the other merges.
+  Nothing proves that a rejection was needed.
+- Which descriptions are `:malformed`, with the flaw and its place, and which problem is
+  reported when there are several.
 - An unseen choice's `place` and branch indexes.
 - That a state is all sends or all receives, the order of `roles()`, and all printed text.
 
 The tests also check the proved promises a second way, against a reading of descriptions and a
 network of real monitors that share no code with the claims. That tries every order of events, with
-up to two messages in each queue.
+up to two messages in each queue. The time that `project` takes is only measured, by the scripts in
+test/.
