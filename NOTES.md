@@ -1,33 +1,37 @@
 # Notes
 
 ## Open questions about the spec
-- **What does "receive something unexpected" mean with several senders?** Order is only promised for
-  each pair, so a message from one peer can arrive while a role is still waiting for another. We take
-  "following its machine" to mean that a role reads only from the peers that its current state names,
-  and leaves other peers' messages queued.
-- **Is stopping an act?** We say that it is. A role that can't tell whether it's finished or has more
-  to do is rejected, since it might wait forever.
-- **Should `project` refuse a description that's too costly?** The spec gives no limit, so there's
-  none. A short description can need exponential time and memory, and very deep nesting panics.
-  README.md has the sizes. The alternative is a limit that the caller sets, with its own rejection.
-- **Which choice should be blamed when one is inside another?** We name the one at which the two runs
-  part. If the bank is charged after `card`, and after `invoice` only if the seller then agrees, that's
-  the choice of `card` or `invoice`, though telling the bank of it wouldn't be enough. The alternative
-  is to look for the innermost choice that has a conflict of its own.
+- **May a role go past a side-by-side step if a choice can send one of its parts into an endless
+  loop?** A role doesn't wait for the others' shares, but no run has the later steps once that branch
+  is taken. We keep to the runs: a role that has later steps must be told of that choice, as it must
+  without the step, and in that branch it stops after its own shares.
 
 ## Rules that must always hold
 1. If everyone follows their machine, nobody is left waiting for a message that will never come.
 2. If everyone follows their machine, nobody reads a message that they don't expect, and no message
    is left unread at the end.
 3. Every run that the description allows is accepted by all the monitors.
-4. The monitors, taken together, allow no conversation that the description doesn't.
+4. The monitors, taken together, allow no conversation that the description doesn't. Messages of
+   different parts may cross, so two roles may see the parts interleaved differently.
 5. A description in which a role would have to act on a choice that it wasn't told about is rejected,
    with that role and two branches that it really can't tell apart.
 6. A monitor that refuses an event stays as it was, and says exactly what it would have accepted.
 7. Every description gets a protocol or a rejection, unless it's too large for the memory or nested too
    deeply for the stack.
+8. No part holds up another. Once a role has reached a side-by-side step, what it may do next in one
+   part never depends on how far it has got in another.
+9. A machine says exactly what its monitor accepts. Its size adds up over the parts, and a role that's
+   never in two parts at once has an ordinary one.
+10. A description with no side-by-side step doesn't pay for that step, in answers, time or proofs.
 
 ## Other rules
+- The choice that's blamed is the one at which the two runs part, even if it's a choice inside that one
+  that the role needs telling of.
+- A repeat that leaves its part is reported as that, even if it also comes before its loop's first
+  message.
+- A role that's in several parts must know which side-by-side step has begun, even if two branches
+  have steps that are written alike. A role that's in just one part needn't know when the step begins
+  or ends.
 - Only one of a description's problems is reported. Malformed steps come first, and then each role's
   unseen choices, in the order in which the roles are first mentioned. A race between a role's peers
   comes after that role's other doubts.
