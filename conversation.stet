@@ -27,6 +27,7 @@ pub type Alternative<Role, Label> = unseen_choice.Alternative<Role, Label>
 
 pub type Event<Role, Label> = machine.Event<Role, Label>
 pub type State<Role: Name, Label: Name> = machine.State<Role, Label>
+pub type Gate = machine.Gate
 pub type Machine<Role: Name, Label: Name> = machine.Machine<Role, Label>
 pub type Monitor<Role: Name, Label: Name> = machine.Monitor<Role, Label>
 pub type Unexpected<Role, Label> = machine.Unexpected<Role, Label>

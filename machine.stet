@@ -16,16 +16,26 @@ Event<Role: Shown, Label: Shown> is Shown {
 // An index into a Machine's states.
 pub type StateId = Size
 
-// The events that a state allows, and the state that each leads to. With none, the role is
-// finished.
+// The events that a state allows, and the state that each leads to. With none, and no gate, there's
+// nothing more to do.
 pub type State<Role: Name, Label: Name> = Map<Event<Role, Label>, StateId>
+
+// How a role leaves a state with no event, where its shares of a side-by-side step begin or end.
+pub type Gate =
+  // The role is in all of these states at once, one for each share.
+  | split(List<StateId>)
+  // Once this many shares are here, they end, and the role goes on to the state.
+  | join(Size, StateId)
 
 // A role starts in state 0.
 pub type Machine<Role: Name, Label: Name> {
   pub readonly role: Role,
   pub readonly states: List<State<Role, Label>>,
+
+  // It's empty unless the role can be in two parts at once.
+  pub readonly gates: Map<StateId, Gate>,
 }
-  claim is_closed(@states)
+  claim is_closed(@states) and are_gates_of(@states, @gates)
 
 // There's a state to start in, and every transition leads to a state.
 pub spec fn is_closed<Role: Name, Label: Name>(states: [State<Role, Label>]) -> Bool {
@@ -34,7 +44,21 @@ pub spec fn is_closed<Role: Name, Label: Name>(states: [State<Role, Label>]) -> 
   }
 }
 
-// The state that a role's events lead to from the start, or none if one of them isn't allowed.
+// A gate is at a state that has no events, and leads to states.
+pub spec fn are_gates_of<Role: Name, Label: Name>(
+  states: [State<Role, Label>],
+  gates: Map<StateId, Gate>,
+) -> Bool {
+  every id, gate in gates {
+    id < states.size and states[id].is_empty() and match gate {
+      :split(shares) => every share in shares { share < states.size }
+      :join(_, next) => next < states.size
+    }
+  }
+}
+
+// The state that a role's events lead to from the start, or none if one of them isn't allowed. It
+// passes no gate.
 pub spec fn state_after<Role: Name, Label: Name>(
   states: [State<Role, Label>],
   events: [Event<Role, Label>],
@@ -47,18 +71,33 @@ pub spec fn state_after<Role: Name, Label: Name>(
 internal fn from_states<Role: Name, Label: Name>(
   take role: Role,
   take states: List<State<Role, Label>>,
+  take gates: Map<StateId, Gate> = Map(),
 ) -> Machine<Role, Label> {
-  proved require is_closed(states)
+  proved require is_closed(states) and are_gates_of(states, gates)
 
-  Machine { role, states }
+  Machine { role, states, gates }
 }
 
-// Has a line for each transition, and one for a state that has none.
+pub Gate is Shown {
+  fn text(self) -> Text {
+    match self {
+      :split(shares) => "split -> {shares.map(share => "{share}").join(" and ")}"
+      :join(count, next) => "join {count} shares -> {next}"
+    }
+  }
+}
+
+// Has a line for each transition or gate, and one for a state that has neither.
 pub Machine<Role: Name + Shown, Label: Name + Shown> is Shown {
   fn text(self) -> Text {
     var lines = List<Text>()
     for id, state in @states {
-      if state.is_empty() { lines.push("{id}: finished") }
+      if @gates.get(id) is some(gate) {
+        lines.push("{id}: {gate}")
+      } else if state.is_empty() {
+        lines.push("{id}: finished")
+      }
+
       for event, next in state { lines.push("{id}: {event} -> {next}") }
     }
 
@@ -70,8 +109,13 @@ pub Machine<Role: Name + Shown, Label: Name + Shown> is Shown {
 pub type Monitor<Role: Name, Label: Name> {
   machine: Frozen<Machine<Role, Label>>,
   pub readonly state: StateId,
+
+  // While `state` is a split, the state of each share, in increasing order. A share that has split
+  // again is listed as its own shares.
+  pub readonly shares: List<StateId>,
 }
-  claim @state < @machine.states.size
+  claim @state < @machine.states.size and every share in @shares { share < @machine.states.size }
+  claim if @machine.gates.is_empty() { @shares.is_empty() }
 
 // A monitor's refusal. If the role had finished, `expected` is empty.
 pub data Unexpected<Role, Label> {
@@ -101,20 +145,29 @@ pub fn start_monitor<Role: Name, Label: Name>(
 ) -> Monitor<Role, Label> {
   claim result.state == 0 and identical(result.machine, machine)
 
-  Monitor { machine, state: 0 }
+  var monitor = Monitor { machine, state: 0, shares: [] }
+  monitor.enter(0)
+  monitor
 }
 
 // Returns the events that would be accepted now. They're either all sends, of which the role picks
-// one, or all receives.
+// one, or all receives. In a side-by-side step that's so of each share, and they're listed
+// together.
 pub fn Monitor.expected(self) -> List<Event<Role, Label>> {
   claim never panics
-  claim every event: Event<Role, Label> { result.has(event) == @machine.states[@state].has(event) }
+  claim every event: Event<Role, Label> {
+    result.has(event)
+      == (@machine.states[@state].has(event)
+        or any share in @shares { @machine.states[share].has(event) })
+  }
 
-  @machine.states[@state].keys()
+  var events = @machine.states[@state].keys()
+  for share in @shares { events.append(@machine.states[share].keys()) }
+  events
 }
 
-// Returns the peers to read from now, if it's the role's turn to receive. Leave anyone else's
-// messages queued: they may have arrived early.
+// Returns the peers to read from now, which are the senders of the expected receives. Leave anyone
+// else's messages queued: they may have arrived early.
 pub fn Monitor.waiting_for(self) -> List<Role> {
   claim terminates
   claim never panics
@@ -134,11 +187,11 @@ pub fn Monitor.waiting_for(self) -> List<Role> {
   peers.keys()
 }
 
-// Whether the role's part is over. Others may still have more to do.
+// Whether the role has nothing more to do. Others may still have more to do.
 pub fn Monitor.is_finished(self) -> Bool {
   claim result == @expected().is_empty()
 
-  @machine.states[@state].is_empty()
+  @machine.states[@state].is_empty() and @shares.all(share => @machine.states[share].is_empty())
 }
 
 // Accepts an event and moves on, or refuses it and stays as it was.
@@ -148,10 +201,38 @@ pub fn Monitor.step(edit self, event: Event<Role, Label>) fails Unexpected<Role,
   claim if succeeds { @has_followed(old self, event) }
   claim if fails refusal { @has_refused(old self, event, refusal) }
 
-  next = @machine.states[@state].get(event)
+  if @machine.states[@state].get(event) is some(next) { return @enter(next) }
+
+  // Parts share no queue, so at most one share has the event.
+  at = @shares.find_where(share => @machine.states[share].has(event))
     else fail Unexpected { role: @machine.role, event, expected: @expected() }
 
-  @state = next
+  share = @shares.remove(at)
+  @enter(@machine.states[share][event])
+}
+
+// Puts the role, or one of its shares, in a state, and takes it through any gates that are open.
+fn Monitor.enter(edit self, state: StateId) {
+  var reached = state
+  while @machine.gates.get(reached) is some(:join(count, next))
+      and @shares.count(share => share == reached) + 1 == count {
+    @shares.retain(share => share != reached)
+    reached = next
+  }
+
+  if @shares.is_empty() {
+    @state = reached
+    if not @machine.gates.has(reached) { return }
+  }
+
+  var starting: List<StateId> = [reached]
+  while starting.pop() is some(id) {
+    if @machine.gates.get(id) is some(:split(shares)) {
+      starting.append(shares.reversed())
+    } else {
+      @shares.insert(@shares.partition_point(share => share < id), id)
+    }
+  }
 }
 
 // Call this before you send a message, so that a wrong one never leaves.
