@@ -14,6 +14,8 @@ pub type Step<Role, Label> =
   | loop(Text, List<Step<Role, Label>>)
   // Goes back to the start of the nearest enclosing loop with this name.
   | repeat(Text)
+  // Parts that all run, interleaved in any way. A role goes on once it has done its share of each.
+  | side_by_side(List<List<Step<Role, Label>>>)
 
 // A branch begins with the message by which the chooser announces it.
 pub data Branch<Role, Label> { to: Role, label: Label, steps: List<Step<Role, Label>> = [] }
@@ -28,7 +30,7 @@ Message<Role: Shown, Label: Shown> is Shown {
   fn text(self) -> Text { "{@from} -> {@to}: {@label}" }
 }
 
-// Where a step is: its index in its list, after those of the loops, choices and branches around it.
+// Where a step is: its index in its list, after those of the steps, branches and parts around it.
 pub type Place = List<Size>
 
 pub type Flaw<Role, Label> =
@@ -38,6 +40,8 @@ pub type Flaw<Role, Label> =
   | unknown_loop(Text)
   | empty_loop(Text)
   | unreachable_step
+  | shared_queue(Message<Role, Label>)
+  | repeat_out_of_part(Text)
 
 pub data Malformed<Role, Label> { place: Place, flaw: Flaw<Role, Label> }
 
@@ -50,6 +54,8 @@ Malformed<Role: Shown, Label: Shown> is Shown {
       :unknown_loop(name) => "repeats \"{name}\", but isn't inside a loop of that name"
       :empty_loop(name) => "repeats \"{name}\" before any message has been sent in it"
       :unreachable_step => "can never be reached"
+      :shared_queue(message) => "shares a queue with a part that runs beside it ({message})"
+      :repeat_out_of_part(name) => "repeats \"{name}\", which is outside its part"
     }
 
     "the step at {@place} {problem}"

@@ -1,6 +1,7 @@
 // Turns a description into a graph, whose nodes are the points that the whole conversation can be
 // at and whose edges are its messages. Loops become cycles, and the branches of a choice join again
-// after it, so the graph is no larger than the description.
+// after it, so the graph is no larger than the description. Parts that run side by side each have
+// their own nodes, which a fork ties to the rest.
 part proofs/flow
 
 import ./description { Branch, Flaw, Malformed, Message, Name, Place, Step }
@@ -11,6 +12,9 @@ pub type NodeId = Size
 
 // An index into a Flow's edges.
 pub type EdgeId = Size
+
+// An index into a Flow's forks.
+pub type ForkId = Size
 
 pub const start: NodeId = 0
 
@@ -35,9 +39,29 @@ pub fn Trail.place(self) -> Place {
 
 pub data Edge<Role, Label> { source: NodeId, message: Message<Role, Label>, target: NodeId }
 
+// A side-by-side step. No message leads from its node into a part, or from a part's end to `next`.
+pub data Fork {
+  node: NodeId,
+  parts: List<Part> = [],
+
+  // Where the later steps begin, or none if some part has no way to end.
+  next: NodeId? = none,
+}
+
+// The ends of a fork's parts are numbered together, after all the other nodes in those parts.
+pub data Part { first: NodeId, end: NodeId, edges: EdgeRange }
+
+pub data EdgeRange { from: EdgeId, until: EdgeId }
+
+pub fn EdgeRange.has(self, edge: EdgeId) -> Bool { @from <= edge < @until }
+
 pub type Flow<Role: Name, Label: Name> {
   pub readonly nodes: List<Node>,
   pub readonly edges: List<Edge<Role, Label>>,
+  pub readonly forks: List<Fork> = [],
+
+  // The fork that each of these nodes begins, or ends a part of.
+  pub readonly fork_at: Map<NodeId, ForkId> = Map(),
 }
   // A node's exits are the edges that start at it.
   claim every id, node in @nodes {
@@ -140,8 +164,15 @@ type Builder<Role: Name, Label: Name> {
   // The edges that lead to whatever comes next. Their targets are set when that's known.
   loose: List<EdgeId> = [],
 
-  // The enclosing loops, outermost first.
+  // The same for forks.
+  loose_forks: List<ForkId> = [],
+
+  // The enclosing loops and parts, outermost first.
   loops: List<Loop<Role, Label>> = [],
+  parts: List<OpenPart> = [],
+
+  // The latest edge inside any part from each sender to each receiver.
+  queues: Map<(Role, Role), EdgeId> = Map(),
   trail: Trail = :top,
 
   // For the proof: the whole description, and what's left of it at each node.
@@ -154,6 +185,9 @@ type Builder<Role: Name, Label: Name> {
 
 // A loop starts at the first node that's added inside it.
 data Loop<Role, Label> { name: Text, first_node: NodeId, restart: ProofOnly<Rest<Role, Label>> }
+
+// The edges from `fork_edge` up to `first_edge` are in the earlier parts that run beside this one.
+data OpenPart { first_node: NodeId, first_edge: EdgeId, fork_edge: EdgeId }
 
 // `outside` is what follows the steps.
 fn Builder.add_steps(edit self, steps: [Step<Role, Label>], outside: ProofOnly<Rest<Role, Label>>) {
@@ -176,7 +210,7 @@ fn Builder.add_steps(edit self, steps: [Step<Role, Label>], outside: ProofOnly<R
     invariant @drops_no_edge(old self, []) and @is_complete_from(old @points.size)
 
     @trail = :inside(outer, index)
-    if @loose.is_empty() and not @flow.nodes.is_empty() { fail @malformed(:unreachable_step) }
+    if not @is_reachable() { fail @malformed(:unreachable_step) }
 
     spec here: Rest<Role, Label> = :steps(steps[index..], outside)
     spec later: Rest<Role, Label> = :steps(steps[index + 1..], outside)
@@ -193,6 +227,7 @@ fn Builder.add_steps(edit self, steps: [Step<Role, Label>], outside: ProofOnly<R
         _ = @loops.pop()
       }
       :repeat(name) => @add_repeat(name, proof_only(here), proof_only(later))
+      :side_by_side(parts) => @add_side_by_side(parts)
     }
   }
 
@@ -243,6 +278,7 @@ fn Builder.add_choice(
 
   node = @add_node(here)
   var openings = Set<Message<Role, Label>>(), ends = List<EdgeId>()
+  var fork_ends = List<ForkId>()
   outer = Frozen.of(@trail)
   for index, branch in branches {
     invariant @extends(old self) and identical(@loops, old @loops)
@@ -266,11 +302,13 @@ fn Builder.add_choice(
     @add_edge(node, opening)
     @add_steps(branch.steps, later)
     ends.append(replace(edit @loose, []))
+    fork_ends.append(replace(edit @loose_forks, []))
   }
 
   prove @is_complete(node)
   @trail = outer.value
   @loose = ends
+  @loose_forks = fork_ends
 }
 
 fn Builder.add_repeat(
@@ -291,9 +329,59 @@ fn Builder.add_repeat(
 
   Loop { first_node, .. } =
     @loops.last_where(other => other.name == name) else fail @malformed(:unknown_loop(name))
-  if first_node == @flow.nodes.size { fail @malformed(:empty_loop(name)) }
+  if first_node < @first_node_of_part() { fail @malformed(:repeat_out_of_part(name)) }
+
+  // A side-by-side step adds nodes even if it has no message.
+  has_sent = @flow.edges.last() is some(latest) and latest.source >= first_node
+  if not has_sent { fail @malformed(:empty_loop(name)) }
   @tie_loose_edges(first_node)
 }
+
+// A part whose steps have been added, and what leads to its end.
+data BuiltPart { first: NodeId?, edges: EdgeRange, loose: List<EdgeId>, loose_forks: List<ForkId> }
+
+fn Builder.add_side_by_side(edit self, parts: [List<Step<Role, Label>>]) {
+  fork = @flow.forks.size
+  node = @add_node(proof_only(:nothing))
+  @flow.forks.push(Fork { node })
+  @flow.fork_at[node] = fork
+
+  var built = List<BuiltPart>(), can_end = true
+  fork_edge = @flow.edges.size
+  outer = Frozen.of(@trail)
+  for index, steps in parts {
+    @trail = :inside(outer, index)
+    (first_node, first_edge) = (@flow.nodes.size, @flow.edges.size)
+    @parts.push(OpenPart { first_node, first_edge, fork_edge })
+    @add_steps(steps, proof_only(:nothing))
+    if not @is_reachable() { can_end = false }
+    _ = @parts.pop()
+    built.push(BuiltPart {
+      first: if first_node < @flow.nodes.size { first_node } else { none },
+      edges: EdgeRange { from: first_edge, until: @flow.edges.size },
+      loose: replace(edit @loose, []),
+      loose_forks: replace(edit @loose_forks, []),
+    })
+  }
+
+  @trail = outer.value
+  for each in take built {
+    @loose = each.loose
+    @loose_forks = each.loose_forks
+    end = @add_node(proof_only(:nothing))
+    @flow.fork_at[end] = fork
+    @flow.forks[fork].parts.push(Part { first: each.first else end, end, edges: each.edges })
+  }
+
+  if can_end { @loose_forks.push(fork) }
+}
+
+// Whether anything leads to what's added next.
+fn Builder.is_reachable(self) -> Bool {
+  @loose.size > 0 or @loose_forks.size > 0 or @flow.nodes.size == @first_node_of_part()
+}
+
+fn Builder.first_node_of_part(self) -> NodeId { @parts.last()?.first_node else start }
 
 fn Builder.add_node(edit self, here: ProofOnly<Rest<Role, Label>>) -> NodeId {
   proved require every edge in @loose { @leads_to(edge, here) }
@@ -317,6 +405,16 @@ fn Builder.add_edge(edit self, node: NodeId, message: Message<Role, Label>) {
   if message.from == message.to { fail @malformed(:message_to_self(message)) }
 
   edge = @flow.edges.size
+  if @parts.size > 0 {
+    // An earlier use of the queue was checked against the ones before it, so the latest is enough.
+    if @queues.get((message.from, message.to)) is some(latest)
+        and @parts.any(open => open.fork_edge <= latest < open.first_edge) {
+      fail @malformed(:shared_queue(message))
+    }
+
+    @queues[(message.from, message.to)] = edge
+  }
+
   @flow.edges.push(Edge { source: node, message, target: node })
   @flow.nodes[node].exits.push(edge)
   @loose.push(edge)
@@ -329,7 +427,9 @@ fn Builder.tie_loose_edges(edit self, target: NodeId) {
   claim @loose.is_empty() and @drops_no_edge(old self, [])
 
   for edge in @loose { @flow.edges[edge].target = target }
+  for fork in @loose_forks { @flow.forks[fork].next = target }
   @loose.clear()
+  @loose_forks.clear()
 }
 
 fn Builder.malformed(self, take flaw: Flaw<Role, Label>) -> Malformed<Role, Label> {

@@ -77,3 +77,27 @@ test "a malformed description is refused, with the place of its flaw" {
   expect complaint([:loop("a", [:choice(:ann, [Branch { ..yes, steps: [:repeat("a")] }])]), hello])
     == "the step at [1] can never be reached"
 }
+
+test "a fork ties its parts to what follows, if they can all end" {
+  reply: Step<Party, Word> = :message(:bo, :ann, :yes)
+  steps: Steps = [:side_by_side([[hello, hello], [], [reply]]), hello]
+  expect arrows(steps) == ["1 hello 2", "2 hello 4", "3 yes 6", "7 hello 8"]
+  expect build(steps).forks is [Fork { node: 0, parts, next: some(7) }]
+    and parts.map(each => (each.first, each.end)) == [(1, 4), (5, 5), (3, 6)]
+
+  endless: Steps = [:side_by_side([[:loop("a", [hello, :repeat("a")])], [reply]])]
+  expect build(endless).forks[0].next is none
+}
+
+test "parts may not share a queue, or repeat a loop that's outside them" {
+  reply: Step<Party, Word> = :message(:bo, :ann, :yes)
+  other: Step<Party, Word> = :message(:cy, :bo, :no)
+  expect complaint([:side_by_side([[hello], [reply, hello]])])
+    == "the step at [0, 1, 1] shares a queue with a part that runs beside it (ann -> bo: hello)"
+  expect complaint([:loop("l", [hello, :side_by_side([[hello, :repeat("l")], [other]])])])
+    == `the step at [0, 1, 0, 1] repeats "l", which is outside its part`
+  expect complaint([:loop("l", [:side_by_side([]), :repeat("l")])])
+    == `the step at [0, 1] repeats "l" before any message has been sent in it`
+  expect complaint([:side_by_side([[:loop("l", [hello, :repeat("l")])], [other]]), other])
+    == "the step at [1] can never be reached"
+}

@@ -95,6 +95,7 @@ fn message_count(steps: Steps) -> Int {
     :choice(_, branches) => branches.sum(branch => 1 + message_count(branch.steps))
     :loop(_, body) => message_count(body)
     :repeat(_) => 0
+    :side_by_side(parts) => parts.sum(each => message_count(each))
   })
 }
 

@@ -6,8 +6,9 @@ import ./samples { Steps }
 // that they lead to. It starts at 0.
 pub data Meaning { moves: List<List<(Message<Int, Int>, Size)>> }
 
-// What's left to do, as a stack. A loop stays below its steps, so that a repeat can find it.
-type Task = run(Step<Int, Int>) | leave(Text, Steps)
+// What's left to do, as a stack. A loop stays below its steps, so that a repeat can find it. Parts
+// that are under way each have a stack of their own.
+type Task = run(Step<Int, Int>) | leave(Text, Steps) | interleave(List<List<Task>>)
 
 pub fn of(steps: Steps) -> Meaning {
   var points = Set<List<Task>>(), meaning = Meaning { moves: [] }
@@ -46,6 +47,19 @@ fn next_moves(take stack: List<Task>) -> List<(Message<Int, Int>, List<Task>)> {
           rest.push(:run(:loop(name, body)))
           break
         }
+      }
+      :run(:side_by_side(parts)) => rest.push(:interleave(parts.map(steps => tasks_for(steps))))
+      :interleave(stacks) => {
+        var moves = List<(Message<Int, Int>, List<Task>)>()
+        for index, own in stacks {
+          for (message, after) in next_moves(own) {
+            var moved = stacks
+            moved[index] = after
+            moves.push((message, rest + [:interleave(moved)]))
+          }
+        }
+
+        if not moves.is_empty() { return moves }
       }
     }
   }
