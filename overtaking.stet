@@ -4,7 +4,7 @@ part proofs/overtaking
 
 import bitset { BitSet }
 import ./description { Message, Name }
-import ./flow { Edge, EdgeId, Flow, NodeId }
+import ./flow { Edge, EdgeId, Flow, Fork, NodeId }
 import ./runs { Run }
 
 // Supposes that the awaited edge's message is slow. Returns a rival among the other senders that
@@ -49,6 +49,14 @@ internal fn find_rival<Role: Name, Label: Name>(
     invariant every id, held in held_up { id < flow.nodes.size and is_below(held, roles.size) }
     invariant every id in pending.items() { held_up.has(id) }
     decreases (flow.nodes.size - held_up.size, total_held(held_up, roles.size) + pending.size)
+
+    if flow.fork_at.get(node) is some(fork) {
+      // The ends of a fork's parts come off together, and they only need joining once.
+      if pending.peek() is some(other) and flow.fork_at.get(other) == fork { continue }
+      (targets, waiting) = past_fork(flow.forks[fork], node, held_up, awaited) else continue
+      if not waiting.has_all(rivals) { spread(edit held_up, edit pending, targets, waiting) }
+      continue
+    }
 
     spec reached = held_up.size
     spec work = total_held(held_up, roles.size) + pending.size
@@ -97,6 +105,43 @@ internal fn find_rival<Role: Name, Label: Name>(
   }
 
   none
+}
+
+// Returns where the search goes from a fork's node or a part's end, and who is held up there.
+//
+// Being held up in one part doesn't hold a role up in the others, but it does in the later steps.
+fn past_fork(
+  fork: Fork,
+  node: NodeId,
+  held_up: Map<NodeId, BitSet>,
+  awaited: EdgeId,
+) -> (List<NodeId>, BitSet)? {
+  var waiting = held_up[node]
+  if node == fork.node and fork.parts.size > 0 {
+    return (fork.parts.map(each => each.first), waiting)
+  }
+
+  next = try fork.next
+
+  // The parts beside the awaited message's own don't wait for it, so they hold nobody up.
+  if fork.parts.first_where(each => each.edges.has(awaited)) is some(own) {
+    return ([next], try held_up.get(own.end))
+  }
+
+  // If the search stopped short of a part's end, that part holds up every rival.
+  for each in fork.parts { waiting.add_all(try held_up.get(each.end)) }
+  ([next], waiting)
+}
+
+fn spread(
+  edit held_up: Map<NodeId, BitSet>,
+  edit pending: Heap<NodeId>,
+  targets: [NodeId],
+  waiting: BitSet,
+) {
+  for target in targets {
+    if narrow(edit held_up, target, waiting, proof_only(0)) { pending.push(target, is_earlier) }
+  }
 }
 
 // Nodes are numbered as they're written, so this finishes all of a choice's branches before it goes

@@ -1,0 +1,55 @@
+// The search for a rival, across side-by-side steps. In each, c awaits b's message "slow", and the
+// rival is a.
+import ./description { Branch, Step }
+import ./flow
+
+type Steps = List<Step<Text, Text>>
+
+const slow: Step<Text, Text> = :message("b", "c", "slow")
+const ack: Step<Text, Text> = :message("c", "a", "ack")
+const bye: Step<Text, Text> = :message("a", "c", "bye")
+const other: Step<Text, Text> = :message("d", "e", "other")
+
+fn is_overtaken(steps: Steps) -> Bool {
+  graph = flow.build(steps)
+  roles = graph.roles()
+  awaited = graph.edges.find_where(edge => edge.message.label == "slow") else panic("it's there")
+  find_rival(graph, roles, awaited, BitSet.of([bit_of(roles, "a")])) is not none
+}
+
+test "a rival that's held up in one part is free in another" {
+  expect is_overtaken([slow, :side_by_side([[ack], [bye]])])
+  expect not is_overtaken([slow, :side_by_side([[ack, bye], [other]])])
+  expect not is_overtaken([slow, ack, :side_by_side([[other], [bye]])])
+}
+
+test "a rival that's held up in any part is held up after the step" {
+  parts: List<Steps> = each([[ack], [other]], [[other], [ack]], [[], [:side_by_side([[ack], []])]])
+  expect not is_overtaken([slow, :side_by_side(parts), bye])
+  expect is_overtaken([slow, :side_by_side([[other], [:message("c", "d", "ack")]]), bye])
+  expect is_overtaken([slow, :side_by_side([]), bye])
+}
+
+test "a role that's held up in one part holds nobody up from another until the step is over" {
+  relay: Step<Text, Text> = :message("d", "a", "ack")
+  hold: Step<Text, Text> = :message("c", "d", "ack")
+  expect is_overtaken([slow, :side_by_side([[hold], [relay]]), bye])
+  expect not is_overtaken([slow, :side_by_side([[other], [hold]]), relay, bye])
+}
+
+test "a part beside the awaited message doesn't wait for it, in any round" {
+  expect is_overtaken([:side_by_side([[slow], [ack]]), bye])
+  expect is_overtaken([:loop("l", [bye, :side_by_side([[slow], [ack]]), :repeat("l")])])
+  expect not is_overtaken([:loop("l", [bye, :side_by_side([[slow, ack], [other]]), :repeat("l")])])
+}
+
+test "a rival has to be held up on every way to the step" {
+  // The search first comes to the step by the branch that holds d up.
+  again: Step<Text, Text> = :choice("b", [
+    Branch { to: "e", label: "one", steps: [:message("c", "d", "ack"), :repeat("l")] },
+    Branch { to: "e", label: "two", steps: [other, :repeat("l")] },
+  ])
+
+  parts: List<Steps> = [[:message("d", "a", "ack")], [other]]
+  expect is_overtaken([:loop("l", [:side_by_side(parts), other, bye, slow, again])])
+}
