@@ -158,6 +158,25 @@ pub fn Flow.roles(self) -> Set<Role> {
   roles
 }
 
+// Returns the same graph with another message on each edge.
+internal fn with_messages<Role: Name, Label: Name, NewRole: Name, NewLabel: Name>(
+  flow: Flow<Role, Label>,
+  messages: [Message<NewRole, NewLabel>],
+) -> Flow<NewRole, NewLabel> {
+  edges = List.filled_by(flow.edges.size, id => Edge {
+    source: flow.edges[id].source,
+    message: messages[id],
+    target: flow.edges[id].target,
+  })
+
+  Flow { nodes: flow.nodes, edges, forks: flow.forks, fork_at: flow.fork_at }
+}
+
+internal fn Flow.add_edge(edit self, take edge: Edge<Role, Label>) {
+  @nodes[edge.source].exits.push(@edges.size)
+  @edges.push(edge)
+}
+
 type Builder<Role: Name, Label: Name> {
   flow: Flow<Role, Label>,
 
@@ -415,8 +434,7 @@ fn Builder.add_edge(edit self, node: NodeId, message: Message<Role, Label>) {
     @queues[(message.from, message.to)] = edge
   }
 
-  @flow.edges.push(Edge { source: node, message, target: node })
-  @flow.nodes[node].exits.push(edge)
+  @flow.add_edge(Edge { source: node, message, target: node })
   @loose.push(edge)
 }
 
