@@ -7,10 +7,12 @@ part proofs/conversation
 import ./conflict
 import ./description
 import ./flow { Flow, start }
+import ./lane { Lanes }
 import ./machine
 import ./network
 import ./projection
 import ./runs { Run, events_of }
+import ./side_by_side
 import ./unseen_choice
 
 // Any type that can be a Map's key, and owns its data, can be a role or a label.
@@ -24,6 +26,7 @@ pub type Flaw<Role, Label> = description.Flaw<Role, Label>
 pub type Malformed<Role, Label> = description.Malformed<Role, Label>
 pub type UnseenChoice<Role, Label> = unseen_choice.UnseenChoice<Role, Label>
 pub type Alternative<Role, Label> = unseen_choice.Alternative<Role, Label>
+pub type Boundary = unseen_choice.Boundary
 
 pub type Event<Role, Label> = machine.Event<Role, Label>
 pub type State<Role: Name, Label: Name> = machine.State<Role, Label>
@@ -101,6 +104,8 @@ pub fn project<Role: Name, Label: Name>(steps: [Step<Role, Label>]) -> Protocol<
 
   graph = flow.build(steps) catch e { fail :malformed(e) }
   roles = graph.roles()
+  if graph.forks.size > 0 { return project_lanes(graph, roles) }
+
   machines = roles.map(role => Frozen.of(projection.machine_for(graph, roles, role))) catch e {
     // What's true of the graph's runs is true of the description's.
     proof unseen_choice.is_true_of_description(e, graph, steps)
@@ -126,6 +131,18 @@ pub fn project<Role: Name, Label: Name>(steps: [Step<Role, Label>]) -> Protocol<
   proof network.projection_is_safe(steps, graph, protocol)
   proof network.projection_never_sticks(graph, protocol)
   protocol
+}
+
+fn project_lanes<Role: Name, Label: Name>(
+  graph: Flow<Role, Label>,
+  take roles: Set<Role>,
+) -> Protocol<Role, Label> fails Rejection<Role, Label> {
+  lanes = Lanes(graph, roles)
+  machines = roles.map(role => Frozen.of(side_by_side.machine_for(lanes, roles, role))) catch e {
+    fail :unseen_choice(e)
+  }
+
+  Protocol { roles_in_order: roles, machines }
 }
 
 // Returns the roles in the order in which the description first mentions them.

@@ -17,6 +17,9 @@ pub type Actor = Int
 const stage: Actor = -1
 const wings: Actor = -2
 
+// Its lane goes through every part in turn.
+pub const bystander: Actor = -3
+
 // A lane's labels.
 pub type Token =
   // One of the description's messages, by its position among them.

@@ -3,6 +3,7 @@ import ./description { Name }
 import ./lane { Actor, Lanes, Token }
 import ./machine { Gate, Machine, State, StateId }
 import ./projection
+import ./retelling
 import ./view
 
 // Fails if the role would have to act on a choice that it wasn't told about.
@@ -13,7 +14,9 @@ internal fn machine_for<Role: Name, Label: Name>(
 ) -> Machine<Role, Label> {
   actor = lane.position_in(roles, role)
   own = lanes.of(actor)
-  with_cues = projection.machine_for(own, lanes.actors, actor)
+  with_cues = projection.machine_for(own, lanes.actors, actor) catch unseen {
+    fail retelling.retell(lanes, own, role, unseen)
+  }
 
   // A state in which the role sends a cue has nothing else, and becomes a gate.
   var states = List<State<Role, Label>>(), gates = Map<StateId, Gate>()

@@ -32,7 +32,12 @@ pub data Alternative<Role, Label> {
 
   // What the role has to do right after that run, or none if it's finished.
   next: Event<Role, Label>?,
+
+  // What a role that's in several parts would have to know has happened before `next`.
+  boundary: Boundary? = none,
 }
+
+pub type Boundary = step_begins | share_ends
 
 // The two runs are real and look the same to the role, yet it has different things ahead of it.
 // They part where the chooser sends one opening or the other.
@@ -84,7 +89,10 @@ pub spec fn Alternative.opens_after<Role: Name, Label: Name>(
 
 UnseenChoice<Role: Shown, Label: Shown> is Shown {
   fn text(self) -> Text {
-    is_race = @first.next is some(:receive(_, _)) and @second.next is some(:receive(_, _))
+    is_race = @first.next is some(:receive(_, _))
+      and @second.next is some(:receive(_, _))
+      and @first.boundary is none
+      and @second.boundary is none
     why = if is_race { ", and a later message may arrive first" } else { "" }
     "{@role} can't tell which branch {@chooser} chose at {@place}: {@first}, but {@second}{why}"
   }
@@ -93,7 +101,13 @@ UnseenChoice<Role: Shown, Label: Shown> is Shown {
 Alternative<Role: Shown, Label: Shown> is Shown {
   fn text(self) -> Text {
     outlook = if @next is some(event) { "may have to {event}" } else { "may be finished" }
-    "after ({@opening}) it {outlook}"
+    change = match @boundary {
+      some(:step_begins) => "a side-by-side step may begin, and "
+      some(:share_ends) => "its share of a part may be over, and "
+      none => ""
+    }
+
+    "after ({@opening}) {change}it {outlook}"
   }
 }
 
