@@ -2,6 +2,7 @@
 import conversation { Event, Message, Monitor, Protocol }
 import random { Rng }
 import ./meaning { Meaning, events_of }
+import ./parted_samples
 import ./samples { Kind }
 
 // A sender in a loop could run ahead without end, so a search has to stop somewhere.
@@ -59,15 +60,24 @@ fn Network.make(edit self, move: Move) {
   }
 }
 
-type Snapshot = (List<Size>, List<Message<Int, Int>>)
+type Snapshot = (List<(Size, List<Size>)>, List<Message<Int, Int>>)
 
-fn Network.snapshot(self) -> Snapshot { (@monitors.map((_, monitor) => monitor.state), @unread) }
+fn Network.snapshot(self) -> Snapshot {
+  (@monitors.map((_, monitor) => (monitor.state, monitor.shares)), @unread)
+}
 
 test "in every order of events, nobody is surprised or stuck, and nothing is unread" (seed: u64) {
   set_time_limit(120s)
   kind = each(Kind.all)
   var rng = random.new(seed)
   for _ in 0..3 { expect_safe(samples.accepted(edit rng, kind).1) }
+}
+
+test "nor with parts that run side by side" (seed: u64) {
+  set_time_limit(120s)
+  kind = each(parted_samples.Kind.all)
+  var rng = random.new(seed)
+  expect_safe(parted_samples.accepted(edit rng, kind).1)
 }
 
 // Tries every order of events. It asks more than that somebody can always move: whoever isn't
@@ -132,6 +142,51 @@ test "whatever the participants do is part of one run that the description allow
     allowed = meaning.of(steps)
     for _ in 0..5 { expect fits_a_run(allowed, wander(protocol, edit rng)) }
   }
+}
+
+// Messages of different parts may cross, and then no one run has them in both roles' orders. So
+// each role gets its own run, but that has to agree with all that anyone has sent.
+test "with parts, whatever each participant does is part of a run that has everyone's messages" (
+  seed: u64,
+) {
+  kind = each(parted_samples.Kind.all)
+  var rng = random.new(seed)
+  for _ in 0..3 {
+    (steps, protocol) = parted_samples.accepted(edit rng, kind)
+    allowed = meaning.of(steps)
+    histories = wander(protocol, edit rng)
+    for role in protocol.roles() { expect has_own_run(allowed, histories, role) }
+  }
+}
+
+// Whether there's a run in which the role's events begin with its history, and each queue's
+// messages begin with those that were sent.
+fn has_own_run(allowed: Meaning, histories: Map<Int, List<Event<Int, Int>>>, role: Int) -> Bool {
+  var sent = List<Message<Int, Int>>()
+  for from, events in histories {
+    for event in events {
+      if event is :send(to, label) { sent.push(Message { from, to, label }) }
+    }
+  }
+
+  var tried = Set.of([(Size(0), sent, histories[role])]), done = 0
+  while done < tried.size {
+    (point, unsent, unmatched) = copy tried.key_at(done)
+    if unsent.is_empty() and unmatched.is_empty() { return true }
+    for (message, next) in allowed.moves[point] {
+      var rest = unsent
+      if rest.find_where(other => other.from == message.from and other.to == message.to)
+          is some(at) {
+        if rest.remove(at) != message { continue }
+      }
+
+      if without(message, [role], [unmatched]) is some([events]) { tried.add((next, rest, events)) }
+    }
+
+    done += 1
+  }
+
+  false
 }
 
 // Makes random moves, and returns what each role did.

@@ -2,6 +2,7 @@
 import conversation { Branch, Message, Protocol, Step, UnseenChoice }
 import random
 import ./meaning { Meaning, events_of }
+import ./parted_samples
 import ./samples { Kind, Steps }
 
 test "every run that a description allows is accepted by all the monitors" (seed: u64) {
@@ -13,22 +14,35 @@ test "every run that a description allows is accepted by all the monitors" (seed
   }
 }
 
+test "so is every interleaving of parts that run side by side" (seed: u64) {
+  kind = each(parted_samples.Kind.all)
+  var rng = random.new(seed)
+  for _ in 0..3 {
+    (steps, protocol) = parted_samples.accepted(edit rng, kind)
+    expect_every_run_accepted(meaning.of(steps), protocol)
+  }
+}
+
 // There are only so many combinations of a point and the monitors' states, so this covers runs of
 // every length.
 fn expect_every_run_accepted(allowed: Meaning, protocol: Protocol<Int, Int>) {
   monitors = Map.of(protocol.roles(), role => (role, protocol.monitor(role)))
-  var pending = [(Size(0), monitors)].list(), seen = Set<(Size, List<Size>)>()
+  var pending = [(Size(0), monitors)].list(), seen = Set<(Size, List<(Size, List<Size>)>)>()
   while pending.pop() is some((point, before)) {
-    if not seen.add((point, before.map((_, monitor) => monitor.state))) { continue }
+    states = before.map((_, monitor) => (monitor.state, monitor.shares))
+    if not seen.add((point, states)) { continue }
 
     // A monitor is finished exactly when its role has nothing more to do.
     ahead = allowed.messages_from(point)
     for role, monitor in before {
       expect monitor.is_finished() == events_of(role, ahead).is_empty()
 
-      // A role never has to decide between sending and waiting.
-      expect monitor.waiting_for().is_empty()
-        or monitor.expected().all(event => event is :receive(_, _))
+      // A role never has to decide between sending and waiting, in any one share.
+      for state in [monitor.state].list() + monitor.shares {
+        events = protocol.machine(role).states[state].keys()
+        expect events.all(event => event is :send(_, _))
+          or events.all(event => event is :receive(_, _))
+      }
     }
 
     for (message, next) in allowed.moves[point] {
@@ -45,6 +59,17 @@ test "a rejection names two branches that the role really can't tell apart" (see
   var rng = random.new(seed)
   for _ in 0..100 {
     steps = samples.description(edit rng, kind)
+    _ = conversation.project(steps) catch e {
+      if e is :unseen_choice(unseen) { expect_true_account(steps, unseen) }
+    }
+  }
+}
+
+test "so does a rejection of parts that run side by side" (seed: u64) {
+  kind = each(parted_samples.Kind.all)
+  var rng = random.new(seed)
+  for _ in 0..20 {
+    steps = parted_samples.small(edit rng, kind)
     _ = conversation.project(steps) catch e {
       if e is :unseen_choice(unseen) { expect_true_account(steps, unseen) }
     }
@@ -89,7 +114,8 @@ fn step_at(steps: Steps, place: [Size]) -> Step<Int, Int> {
   match step {
     :loop(_, body) => step_at(body, place[1..])
     :choice(_, branches) => step_at(branches[place[1]].steps, place[2..])
-    else => panic("only loops and choices hold steps")
+    :side_by_side(parts) => step_at(parts[place[1]], place[2..])
+    else => panic("only loops, choices and parts hold steps")
   }
 }
 
@@ -98,6 +124,16 @@ test "a description is accepted if every choice is announced to every role" (see
   var rng = random.new(seed)
   for _ in 0..20 {
     _ = conversation.project(announced(samples.description(edit rng, kind))) catch e {
+      expect e is :malformed(_)
+    }
+  }
+}
+
+test "so is one with parts, if that leaves each part its own queues" (seed: u64) {
+  kind = each(parted_samples.Kind.all)
+  var rng = random.new(seed)
+  for _ in 0..20 {
+    _ = conversation.project(announced(parted_samples.description(edit rng, kind))) catch e {
       expect e is :malformed(_)
     }
   }
@@ -112,6 +148,7 @@ fn announced(steps: Steps) -> Steps {
       news: Steps = others.map(role => :message(chooser, role, 10 * (branch.to + 1) + branch.label))
       Branch { ..branch, steps: news + announced(branch.steps) }
     }))
+    :side_by_side(parts) => :side_by_side(parts.map(own => announced(own)))
     else => step
   })
 }
