@@ -65,7 +65,7 @@ pub spec fn is_real<Role: Name, Label: Name>(
       and not is_needed(flow, role, node))
 }
 
-// The futures are two of the edges, with different messages.
+// The futures are two of the edges, with different messages and from different nodes.
 pub spec fn are_distinct<Role: Name, Label: Name>(
   flow: Flow<Role, Label>,
   edges: [EdgeId],
@@ -77,6 +77,7 @@ pub spec fn are_distinct<Role: Name, Label: Name>(
     and one < flow.edges.size
     and other < flow.edges.size
     and flow.edges[one].message != flow.edges[other].message
+    and flow.edges[one].source != flow.edges[other].source
 }
 
 // Looks for a conflict among the edges that could be a role's next event.
@@ -142,7 +143,9 @@ fn doubt_about_send<Role: Name, Label: Name>(
   var offered = Set<(NodeId, Message<Role, Label>)>()
   for at, id in next_edges {
     invariant every message, send in by_message {
-      next_edges.has(send) and flow.edges[send].message == message
+      next_edges.has(send)
+        and flow.edges[send].message == message
+        and offered.has((flow.edges[send].source, message))
     }
 
     invariant every node, send in by_node {
@@ -192,7 +195,7 @@ internal fn find_race<Role: Name, Label: Name>(
     id < states.size and are_distinct(flow, states[id], conflict)
   }
 
-  claim if result is none {
+  claim if result is none and flow.forks.is_empty() {
     every next_edges in states { has_no_race(flow, next_edges) }
   }
 
@@ -200,7 +203,7 @@ internal fn find_race<Role: Name, Label: Name>(
   var suspects = Set<EdgeId>()
   contested = senders_by_edge(flow, roles, states)
   for awaited, senders in contested {
-    invariant every done, others in contested {
+    invariant flow.forks.size > 0 or every done, others in contested {
       _rest.has(done) or suspects.has(done) or outruns(flow, roles, done, others)
     }
 
@@ -209,7 +212,7 @@ internal fn find_race<Role: Name, Label: Name>(
 
   // That search is more cautious than a state's own, since it goes on after that one would stop.
   for id, next_edges in states {
-    invariant every earlier in states[..id] { has_no_race(flow, earlier) }
+    invariant flow.forks.size > 0 or every earlier in states[..id] { has_no_race(flow, earlier) }
 
     if doubt_about_sender(flow, roles, next_edges, suspects) is some(conflict) {
       return (id, conflict)
@@ -269,7 +272,7 @@ fn doubt_about_sender<Role: Name, Label: Name>(
   claim never panics
   claim terminates
   claim if result is some(conflict) { are_distinct(flow, next_edges, conflict) }
-  claim if result is none {
+  claim if result is none and flow.forks.is_empty() {
     every awaited in next_edges {
       if suspects.has(awaited) { is_safe_to_await(flow, next_edges, awaited) }
     }

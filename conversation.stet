@@ -48,9 +48,14 @@ pub spec fn Protocol.machine_of(self, role: Role) -> Machine<Role, Label>? {
 }
 
 // Whether a role's machine allows these events, from its start. A role that has none does nothing.
+// It's only for a machine that has no gates.
 pub spec fn Protocol.accepts(self, role: Role, events: [Event<Role, Label>]) -> Bool {
   own = @machine_of(role) else return events.is_empty()
   machine.state_after(own.states, events) is not none
+}
+
+pub spec fn Protocol.has_no_gates(self) -> Bool {
+  every own in @machines { own.gates.is_empty() }
 }
 
 // Why a description was turned away.
@@ -81,8 +86,12 @@ pub fn project<Role: Name, Label: Name>(steps: [Step<Role, Label>]) -> Protocol<
   claim never panics except ["deep recursion"]
   claim terminates
 
+  // The rest is proved of descriptions that have no side-by-side step, and only tested of others.
+  spec is_sequential = runs.is_sequential(steps)
+  claim if succeeds and is_sequential { result.has_no_gates() }
+
   // Every role accepts its part of every run that the description allows, however long.
-  claim if succeeds {
+  claim if succeeds and is_sequential {
     every run: Run<Role, Label> {
       every role: Role {
         if runs.allows(steps, run.messages) { result.accepts(role, events_of(role, run.messages)) }
@@ -92,15 +101,15 @@ pub fn project<Role: Name, Label: Name>(steps: [Step<Role, Label>]) -> Protocol<
 
   // Participants who follow their machines read nothing unexpected, keep to the description, and
   // never get stuck.
-  claim if succeeds {
+  claim if succeeds and is_sequential {
     network.has_no_surprises(result) and network.keeps_to(result, steps)
   }
 
-  claim if succeeds {
+  claim if succeeds and is_sequential {
     network.never_deadlocks(result) and network.never_sticks(result)
   }
 
-  claim if fails :unseen_choice(unseen) { unseen.is_true_of(steps) }
+  claim if fails :unseen_choice(unseen) and is_sequential { unseen.is_true_of(steps) }
 
   graph = flow.build(steps) catch e { fail :malformed(e) }
   roles = graph.roles()
@@ -137,8 +146,10 @@ fn project_lanes<Role: Name, Label: Name>(
   graph: Flow<Role, Label>,
   take roles: Set<Role>,
 ) -> Protocol<Role, Label> fails Rejection<Role, Label> {
+  proved require start < graph.nodes.size and graph.is_among(roles)
+
   lanes = Lanes(graph, roles)
-  machines = roles.map(role => Frozen.of(side_by_side.machine_for(lanes, roles, role))) catch e {
+  machines = roles.map(role => Frozen.of(side_by_side.machine_for(lanes, role))) catch e {
     fail :unseen_choice(e)
   }
 
@@ -168,7 +179,7 @@ pub fn Protocol.machine(self, role: Role) -> Frozen<Machine<Role, Label>> fails 
 pub fn Protocol.monitor(self, role: Role) -> Monitor<Role, Label> fails UnknownRole<Role> {
   claim never panics
   claim succeeds == (@machine_of(role) is not none)
-  claim if succeeds { @machine_of(role) is some(own) and result.is_after(own, []) }
+  claim if succeeds { @machine_of(role) is some(own) and result.is_new(own) }
   claim if fails unknown { unknown.role == role }
 
   machine.start_monitor(@machine(role))

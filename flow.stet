@@ -84,10 +84,22 @@ pub type Flow<Role: Name, Label: Name> {
     }
   }
 
+  // A fork ties nodes together.
+  claim every fork in @forks { fork.is_within(@nodes.size) }
+  claim every _, fork in @fork_at { fork < @forks.size }
+
+pub spec fn Fork.is_within(self, nodes: Int) -> Bool {
+  @node < nodes
+    and (if @next is some(next) { next < nodes } else { true })
+    and every each in @parts { each.first < nodes and each.end < nodes }
+}
+
 pub fn build<Role: Name, Label: Name>(steps: [Step<Role, Label>]) -> Flow<Role, Label> {
   claim never panics except ["deep recursion"]
   claim terminates
-  claim if succeeds { start < result.nodes.size and result.has_runs_of(steps) }
+  claim if succeeds { start < result.nodes.size }
+  claim if succeeds and runs.is_sequential(steps) { result.forks.is_empty() }
+  claim if succeeds and result.forks.is_empty() { result.has_runs_of(steps) }
 
   var builder = Builder<Role, Label> {
     flow: Flow { nodes: [], edges: [] },
@@ -97,7 +109,9 @@ pub fn build<Role: Name, Label: Name>(steps: [Step<Role, Label>]) -> Flow<Role, 
   builder.add_steps(steps, proof_only(:nothing))
   _ = builder.add_node(proof_only(:nothing))
   prove every run: Run<Role, Label> {
-    (builder.flow.after(start, run.messages) is not none) == runs.allows(steps, run.messages)
+    if builder.flow.forks.is_empty() {
+      (builder.flow.after(start, run.messages) is not none) == runs.allows(steps, run.messages)
+    }
   } by {
     follows_description(builder, steps, run.messages)
   }
@@ -163,6 +177,18 @@ internal fn with_messages<Role: Name, Label: Name, NewRole: Name, NewLabel: Name
   flow: Flow<Role, Label>,
   messages: [Message<NewRole, NewLabel>],
 ) -> Flow<NewRole, NewLabel> {
+  proved require messages.size == flow.edges.size
+  proved require every message in messages { message.from != message.to }
+  proved require every i, one in flow.edges {
+    every j, other in flow.edges {
+      (one.message.from != other.message.from or messages[i].from == messages[j].from)
+        and (one.message == other.message or messages[i] != messages[j])
+    }
+  }
+
+  claim result.nodes.size == flow.nodes.size
+  claim every edge in result.edges { messages.has(edge.message) }
+
   edges = List.filled_by(flow.edges.size, id => Edge {
     source: flow.edges[id].source,
     message: messages[id],
@@ -173,6 +199,12 @@ internal fn with_messages<Role: Name, Label: Name, NewRole: Name, NewLabel: Name
 }
 
 internal fn Flow.add_edge(edit self, take edge: Edge<Role, Label>) {
+  proved require edge.source < @nodes.size and edge.target < @nodes.size
+  proved require edge.message.from != edge.message.to
+  proved require every exit in @nodes[edge.source].exits {
+    @edges[exit].message.from == edge.message.from and @edges[exit].message != edge.message
+  }
+
   @nodes[edge.source].exits.push(@edges.size)
   @edges.push(edge)
 }
@@ -201,6 +233,8 @@ type Builder<Role: Name, Label: Name> {
   claim @points.size == @flow.nodes.size
   claim every edge in @loose { edge < @flow.edges.size }
   claim every enclosing in @loops { enclosing.first_node <= @flow.nodes.size }
+  claim every fork in @loose_forks { fork < @flow.forks.size }
+  claim @has_forks() or @parts.is_empty()
 
 // A loop starts at the first node that's added inside it.
 data Loop<Role, Label> { name: Text, first_node: NodeId, restart: ProofOnly<Rest<Role, Label>> }
@@ -211,6 +245,7 @@ data OpenPart { first_node: NodeId, first_edge: EdgeId, fork_edge: EdgeId }
 // `outside` is what follows the steps.
 fn Builder.add_steps(edit self, steps: [Step<Role, Label>], outside: ProofOnly<Rest<Role, Label>>) {
   proved require @is_at(:steps(steps, outside))
+  claim if succeeds and runs.is_sequential(steps) { @flow.forks.size == old @flow.forks.size }
   claim identical(@whole, old @whole)
   claim if succeeds {
     @extends(old self) and identical(@loops, old @loops) and @is_at(outside)
@@ -224,6 +259,7 @@ fn Builder.add_steps(edit self, steps: [Step<Role, Label>], outside: ProofOnly<R
   for index, step in steps {
     invariant @extends(old self) and identical(@loops, old @loops)
     invariant @is_at(:steps(steps[index..], outside))
+    invariant if runs.is_sequential(steps) { @flow.forks.size == old @flow.forks.size }
 
     // No edge has been forgotten, and each new node has all its exits.
     invariant @drops_no_edge(old self, []) and @is_complete_from(old @points.size)
@@ -246,7 +282,7 @@ fn Builder.add_steps(edit self, steps: [Step<Role, Label>], outside: ProofOnly<R
         _ = @loops.pop()
       }
       :repeat(name) => @add_repeat(name, proof_only(here), proof_only(later))
-      :side_by_side(parts) => @add_side_by_side(parts)
+      :side_by_side(parts) => @add_side_by_side(parts, proof_only(here))
     }
   }
 
@@ -261,8 +297,9 @@ fn Builder.add_message(
   here: ProofOnly<Rest<Role, Label>>,
   later: ProofOnly<Rest<Role, Label>>,
 ) {
-  proved require @is_at(here) and (@loose.size > 0 or @points.size == 0)
+  proved require @is_at(here) and (@has_forks() or @loose.size > 0 or @points.size == 0)
   proved require is_step(here, :message(message.from, message.to, message.label), later)
+  claim @flow.forks.size == old @flow.forks.size
   claim identical(@whole, old @whole)
   claim if succeeds {
     @extends(old self) and identical(@loops, old @loops) and @is_at(later)
@@ -282,8 +319,11 @@ fn Builder.add_choice(
   here: ProofOnly<Rest<Role, Label>>,
   later: ProofOnly<Rest<Role, Label>>,
 ) {
-  proved require @is_at(here) and (@loose.size > 0 or @points.size == 0)
+  proved require @is_at(here) and (@has_forks() or @loose.size > 0 or @points.size == 0)
   proved require is_step(here, :choice(chooser, branches), later)
+
+  spec is_sequential = every branch in branches { runs.is_sequential(branch.steps) }
+  claim if succeeds and is_sequential { @flow.forks.size == old @flow.forks.size }
   claim identical(@whole, old @whole)
   claim if succeeds {
     @extends(old self) and identical(@loops, old @loops) and @is_at(later)
@@ -304,6 +344,8 @@ fn Builder.add_choice(
     invariant node < @flow.nodes.size and @points[node] == here
     invariant @loose.is_empty() and @is_at(later)
     invariant every edge in ends { @leads_to(edge, runs.settled(later, true)) }
+    invariant every fork in fork_ends { fork < @flow.forks.size }
+    invariant if is_sequential { @flow.forks.size == old @flow.forks.size }
     invariant @drops_no_edge(old self, ends) and @is_complete_from(node + 1)
     invariant every exit in @flow.nodes[node].exits {
       @flow.edges[exit].message.from == chooser and openings.has(@flow.edges[exit].message)
@@ -337,6 +379,7 @@ fn Builder.add_repeat(
   later: ProofOnly<Rest<Role, Label>>,
 ) {
   proved require @is_at(here) and is_step(here, :repeat(name), later)
+  claim @flow.forks.size == old @flow.forks.size
   claim identical(@whole, old @whole)
   claim if succeeds {
     @extends(old self) and identical(@loops, old @loops) and @is_at(later)
@@ -359,9 +402,19 @@ fn Builder.add_repeat(
 // A part whose steps have been added, and what leads to its end.
 data BuiltPart { first: NodeId?, edges: EdgeRange, loose: List<EdgeId>, loose_forks: List<ForkId> }
 
-fn Builder.add_side_by_side(edit self, parts: [List<Step<Role, Label>>]) {
+fn Builder.add_side_by_side(
+  edit self,
+  parts: [List<Step<Role, Label>>],
+  here: ProofOnly<Rest<Role, Label>>,
+) {
+  proved require every edge in @loose { @leads_to(edge, here) }
+  claim identical(@whole, old @whole)
+  claim if succeeds {
+    @has_forks() and @extends(old self) and identical(@loops, old @loops)
+  }
+
   fork = @flow.forks.size
-  node = @add_node(proof_only(:nothing))
+  node = @add_node(here)
   @flow.forks.push(Fork { node })
   @flow.fork_at[node] = fork
 
@@ -369,6 +422,9 @@ fn Builder.add_side_by_side(edit self, parts: [List<Step<Role, Label>>]) {
   fork_edge = @flow.edges.size
   outer = Frozen.of(@trail)
   for index, steps in parts {
+    invariant fork < @flow.forks.size and @extends(old self) and identical(@loops, old @loops)
+    invariant every each in built { @has_built(each) }
+
     @trail = :inside(outer, index)
     (first_node, first_edge) = (@flow.nodes.size, @flow.edges.size)
     @parts.push(OpenPart { first_node, first_edge, fork_edge })
@@ -384,7 +440,10 @@ fn Builder.add_side_by_side(edit self, parts: [List<Step<Role, Label>>]) {
   }
 
   @trail = outer.value
-  for each in take built {
+  for each in built {
+    invariant fork < @flow.forks.size and @extends(old self) and identical(@loops, old @loops)
+    invariant every other in built { @has_built(other) }
+
     @loose = each.loose
     @loose_forks = each.loose_forks
     end = @add_node(proof_only(:nothing))
@@ -405,6 +464,7 @@ fn Builder.first_node_of_part(self) -> NodeId { @parts.last()?.first_node else s
 fn Builder.add_node(edit self, here: ProofOnly<Rest<Role, Label>>) -> NodeId {
   proved require every edge in @loose { @leads_to(edge, here) }
   claim result == old @flow.nodes.size and @points == old @points + [here]
+  claim @flow.forks.size == old @flow.forks.size
   claim @extends(old self) and @flow.nodes[result].exits.is_empty()
   claim @loose.is_empty() and @drops_no_edge(old self, [])
   claim identical(@loops, old @loops) and identical(@whole, old @whole)
@@ -442,6 +502,7 @@ fn Builder.tie_loose_edges(edit self, target: NodeId) {
   proved require target < @points.size and every edge in @loose { @leads_to(edge, @points[target]) }
 
   claim @keeps_edges(old self) and identical(@flow.nodes, old @flow.nodes)
+  claim @flow.forks.size == old @flow.forks.size
   claim @loose.is_empty() and @drops_no_edge(old self, [])
 
   for edge in @loose { @flow.edges[edge].target = target }

@@ -50,10 +50,14 @@ pub spec fn are_gates_of<Role: Name, Label: Name>(
   gates: Map<StateId, Gate>,
 ) -> Bool {
   every id, gate in gates {
-    id < states.size and states[id].is_empty() and match gate {
-      :split(shares) => every share in shares { share < states.size }
-      :join(_, next) => next < states.size
-    }
+    id < states.size and states[id].is_empty() and gate.is_within(states.size)
+  }
+}
+
+pub spec fn Gate.is_within(self, states: Int) -> Bool {
+  match self {
+    :split(shares) => every share in shares { share < states }
+    :join(_, next) => next < states
   }
 }
 
@@ -140,10 +144,22 @@ pub spec fn Monitor.is_after(
   identical(@machine.value, machine) and state_after(machine.states, events) == @state
 }
 
+// The monitor is for this machine, and is at its start if it has no gates to go through.
+pub spec fn Monitor.is_new(self, machine: Machine<Role, Label>) -> Bool {
+  identical(@machine.value, machine) and (machine.gates.size > 0 or @is_after(machine, []))
+}
+
+// The machine's state has the event, or one of its shares' states does.
+pub spec fn Monitor.allows(self, event: Event<Role, Label>) -> Bool {
+  @machine.states[@state].has(event) or any share in @shares { @machine.states[share].has(event) }
+}
+
 pub fn start_monitor<Role: Name, Label: Name>(
   take machine: Frozen<Machine<Role, Label>>,
 ) -> Monitor<Role, Label> {
-  claim result.state == 0 and identical(result.machine, machine)
+  claim never panics
+  claim identical(result.machine, machine)
+  claim if machine.gates.is_empty() { result.state == 0 }
 
   var monitor = Monitor { machine, state: 0, shares: [] }
   monitor.enter(0)
@@ -155,15 +171,12 @@ pub fn start_monitor<Role: Name, Label: Name>(
 // together.
 pub fn Monitor.expected(self) -> List<Event<Role, Label>> {
   claim never panics
-  claim every event: Event<Role, Label> {
-    result.has(event)
-      == (@machine.states[@state].has(event)
-        or any share in @shares { @machine.states[share].has(event) })
-  }
+  claim terminates
+  claim every event: Event<Role, Label> { result.has(event) == @allows(event) }
+  claim if @shares.is_empty() { result == @machine.states[@state].keys() }
 
-  var events = @machine.states[@state].keys()
-  for share in @shares { events.append(@machine.states[share].keys()) }
-  events
+  if @shares.is_empty() { return @machine.states[@state].keys() }
+  @machine.states[@state].keys() + @shares.flat_map(share => @machine.states[share].keys())
 }
 
 // Returns the peers to read from now, which are the senders of the expected receives. Leave anyone
@@ -180,7 +193,16 @@ pub fn Monitor.waiting_for(self) -> List<Role> {
   }
 
   var peers = Set<Role>()
-  for event in @expected() {
+  events = @expected()
+  for at, event in events {
+    invariant every earlier in events[..at] {
+      if earlier is :receive(peer, _) { peers.has(peer) }
+    }
+
+    invariant every peer in peers {
+      any other in events { other is :receive(from, _) and from == peer }
+    }
+
     if event is :receive(peer, _) { peers.add(peer) }
   }
 
@@ -197,11 +219,14 @@ pub fn Monitor.is_finished(self) -> Bool {
 // Accepts an event and moves on, or refuses it and stays as it was.
 pub fn Monitor.step(edit self, event: Event<Role, Label>) fails Unexpected<Role, Label> {
   claim never panics
-  claim succeeds == (old self).expected().has(event)
+  claim succeeds == (old self).allows(event)
   claim if succeeds { @has_followed(old self, event) }
   claim if fails refusal { @has_refused(old self, event, refusal) }
 
-  if @machine.states[@state].get(event) is some(next) { return @enter(next) }
+  if @machine.states[@state].get(event) is some(next) {
+    if @machine.gates.is_empty() { @state = next } else { @enter(next) }
+    return
+  }
 
   // Parts share no queue, so at most one share has the event.
   at = @shares.find_where(share => @machine.states[share].has(event))
@@ -213,9 +238,17 @@ pub fn Monitor.step(edit self, event: Event<Role, Label>) fails Unexpected<Role,
 
 // Puts the role, or one of its shares, in a state, and takes it through any gates that are open.
 fn Monitor.enter(edit self, state: StateId) {
+  proved require state < @machine.states.size
+  claim never panics
+  claim identical(@machine, old @machine) and @keeps_shares_of(old @shares)
+  claim @machine.gates.has(state) or @shares.has(state) or (@state == state and @shares.is_empty())
+
   var reached = state
   while @machine.gates.get(reached) is some(:join(count, next))
       and @shares.count(share => share == reached) + 1 == count {
+    invariant reached < @machine.states.size and (reached == state or @machine.gates.has(state))
+    invariant @keeps_shares_of(old @shares)
+
     @shares.retain(share => share != reached)
     reached = next
   }
@@ -227,6 +260,10 @@ fn Monitor.enter(edit self, state: StateId) {
 
   var starting: List<StateId> = [reached]
   while starting.pop() is some(id) {
+    invariant every first in starting { first < @machine.states.size }
+    invariant @keeps_shares_of(old @shares) and not @machine.gates.is_empty()
+    invariant @machine.gates.has(state) or @shares.has(state) or starting.has(state)
+
     if @machine.gates.get(id) is some(:split(shares)) {
       starting.append(shares.reversed())
     } else {
@@ -238,7 +275,7 @@ fn Monitor.enter(edit self, state: StateId) {
 // Call this before you send a message, so that a wrong one never leaves.
 pub fn Monitor.send(edit self, to: Role, label: Label) fails Unexpected<Role, Label> {
   claim never panics
-  claim succeeds == (old self).expected().has(:send(to, label))
+  claim succeeds == (old self).allows(:send(to, label))
   claim if succeeds { @has_followed(old self, :send(to, label)) }
   claim if fails refusal { @has_refused(old self, :send(to, label), refusal) }
 
@@ -248,20 +285,41 @@ pub fn Monitor.send(edit self, to: Role, label: Label) fails Unexpected<Role, La
 // Call this when you read a message, before you act on it.
 pub fn Monitor.receive(edit self, from: Role, label: Label) fails Unexpected<Role, Label> {
   claim never panics
-  claim succeeds == (old self).expected().has(:receive(from, label))
+  claim succeeds == (old self).allows(:receive(from, label))
   claim if succeeds { @has_followed(old self, :receive(from, label)) }
   claim if fails refusal { @has_refused(old self, :receive(from, label), refusal) }
 
   @step(:receive(from, label))
 }
 
-// The monitor has taken its machine's transition for the event.
+// The monitor has taken its machine's transition for the event. If there are gates, it has taken
+// one share's, and no other share has lost its turn.
 pub spec fn Monitor.has_followed(
   self,
   before: Monitor<Role, Label>,
   event: Event<Role, Label>,
 ) -> Bool {
-  identical(@machine, before.machine) and @machine.states[before.state].get(event) == @state
+  identical(@machine, before.machine)
+    and if @machine.gates.is_empty() {
+      @machine.states[before.state].get(event) == @state
+    } else {
+      (@has_left(before.state, event) or any share in before.shares { @has_left(share, event) })
+        and every share in before.shares {
+          @machine.states[share].has(event) or @machine.gates.has(share) or @shares.has(share)
+        }
+    }
+}
+
+// The state has a transition for the event, and the monitor is where that leads, unless it's a
+// gate.
+pub spec fn Monitor.has_left(self, state: StateId, event: Event<Role, Label>) -> Bool {
+  @machine.states.get(state)?.get(event) is some(next)
+    and (@machine.gates.has(next) or @shares.has(next) or (@state == next and @shares.is_empty()))
+}
+
+// Only a share that's at a gate may have gone.
+spec fn Monitor.keeps_shares_of(self, earlier: [StateId]) -> Bool {
+  every share in earlier { @machine.gates.has(share) or @shares.has(share) }
 }
 
 // The monitor is as it was, and its refusal says what it expected.
@@ -274,5 +332,6 @@ pub spec fn Monitor.has_refused(
   identical(self, before)
     and refusal.role == @machine.role
     and refusal.event == event
-    and refusal.expected == @machine.states[@state].keys()
+    and (@shares.size > 0 or refusal.expected == @machine.states[@state].keys())
+    and every other: Event<Role, Label> { refusal.expected.has(other) == @allows(other) }
 }

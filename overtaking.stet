@@ -28,7 +28,7 @@ internal fn find_rival<Role: Name, Label: Name>(
     is_in(roles, senders, rival) and rival != flow.edges[awaited].message.from
   }
 
-  claim if result is none { outruns(flow, roles, awaited, senders) }
+  claim if result is none and flow.forks.is_empty() { outruns(flow, roles, awaited, senders) }
 
   var rivals = copy senders
   rivals.remove(bit_of(roles, flow.edges[awaited].message.from))
@@ -41,7 +41,7 @@ internal fn find_rival<Role: Name, Label: Name>(
       if is_in(roles, held, who) { who == role }
     }
 
-    invariant every edge in flow.edges {
+    invariant flow.forks.size > 0 or every edge in flow.edges {
       pending.items().has(edge.source) or is_handled(roles, held_up, role, rivals, edge)
     }
 
@@ -50,11 +50,18 @@ internal fn find_rival<Role: Name, Label: Name>(
     invariant every id in pending.items() { held_up.has(id) }
     decreases (flow.nodes.size - held_up.size, total_held(held_up, roles.size) + pending.size)
 
-    if flow.fork_at.get(node) is some(fork) {
+    if flow.fork_at.get(node) is some(id) {
+      fork = flow.forks[id]
+
       // The ends of a fork's parts come off together, and they only need joining once.
-      if pending.peek() is some(other) and flow.fork_at.get(other) == fork { continue }
-      (targets, waiting) = past_fork(flow.forks[fork], node, held_up, awaited) else continue
-      if not waiting.has_all(rivals) { spread(edit held_up, edit pending, targets, waiting) }
+      if node != fork.node and pending.peek() is some(next) and flow.fork_at.get(next) == id {
+        continue
+      }
+
+      (targets, waiting) = past_fork(fork, node, held_up, awaited) else continue
+      if waiting.has_all(rivals) { continue }
+      spread(edit held_up, edit pending, targets, waiting, proof_only(roles.size))
+      proof flow.has_few_nodes(held_up.keys())
       continue
     }
 
@@ -70,7 +77,7 @@ internal fn find_rival<Role: Name, Label: Name>(
         if is_in(roles, held, who) { who == role }
       }
 
-      invariant every id, edge in flow.edges {
+      invariant flow.forks.size > 0 or every id, edge in flow.edges {
         pending.items().has(edge.source)
           or flow.nodes[node].exits[at..].has(id)
           or is_handled(roles, held_up, role, rivals, edge)
@@ -85,9 +92,28 @@ internal fn find_rival<Role: Name, Label: Name>(
         return edge.message.from
       }
 
-      if waiting.has_all(rivals) { continue }
+      prove are_held(roles, waiting, held_up[node], edge.message)
+      if waiting.has_all(rivals) {
+        prove is_handled(roles, held_up, role, rivals, edge)
+        continue
+      }
+
+      spec before = held_up
       if narrow(edit held_up, edge.target, waiting, proof_only(roles.size)) {
         pending.push(edge.target, is_earlier)
+      }
+
+      prove pending.items().has(node) or is_handled(roles, held_up, role, rivals, edge) by {
+        prove are_held(roles, held_up[edge.target], before[node], edge.message)
+      }
+
+      prove every other in flow.edges {
+        if is_handled(roles, before, role, rivals, other)
+            and not pending.items().has(other.source) {
+          is_handled(roles, held_up, role, rivals, other)
+        }
+      } by {
+        stays_handled(roles, before, held_up, role, rivals, other)
       }
     }
 
@@ -95,7 +121,9 @@ internal fn find_rival<Role: Name, Label: Name>(
   }
 
   prove every rival in roles {
-    if is_in(roles, rivals, rival) { cannot_overtake(flow, flow.edges[awaited], rival) }
+    if flow.forks.is_empty() and is_in(roles, rivals, rival) {
+      cannot_overtake(flow, flow.edges[awaited], rival)
+    }
   } by {
     prove every run: Run<Role, Label> {
       flow.after(first, run.messages) is none or not overtakes(role, rival, run.messages)
@@ -116,6 +144,18 @@ fn past_fork(
   held_up: Map<NodeId, BitSet>,
   awaited: EdgeId,
 ) -> (List<NodeId>, BitSet)? {
+  proved require held_up.has(node)
+  claim if result is some((targets, waiting)) {
+    (every target in targets {
+      fork.next == target or any each in fork.parts { each.first == target }
+    })
+      and every bit: Int {
+        if waiting.has(bit) {
+          any _, held in held_up { held.has(bit) }
+        }
+      }
+  }
+
   var waiting = held_up[node]
   if node == fork.node and fork.parts.size > 0 {
     return (fork.parts.map(each => each.first), waiting)
@@ -129,7 +169,16 @@ fn past_fork(
   }
 
   // If the search stopped short of a part's end, that part holds up every rival.
-  for each in fork.parts { waiting.add_all(try held_up.get(each.end)) }
+  for each in fork.parts {
+    invariant every bit: Int {
+      if waiting.has(bit) {
+        any _, held in held_up { held.has(bit) }
+      }
+    }
+
+    waiting.add_all(try held_up.get(each.end))
+  }
+
   ([next], waiting)
 }
 
@@ -138,9 +187,24 @@ fn spread(
   edit pending: Heap<NodeId>,
   targets: [NodeId],
   waiting: BitSet,
+  bits: ProofOnly<Size>,
 ) {
+  proved require is_below(waiting, bits) and every _, held in held_up { is_below(held, bits) }
+  proved require every id in pending.items() { held_up.has(id) }
+
+  spec work = total_held(old held_up, bits) + (old pending).size
+  claim has_spread(held_up, old held_up, targets)
+  claim every id in pending.items() { held_up.has(id) }
+  claim every _, held in held_up { is_below(held, bits) }
+  claim held_up.size > old held_up.size or total_held(held_up, bits) + pending.size <= work
+
   for target in targets {
-    if narrow(edit held_up, target, waiting, proof_only(0)) { pending.push(target, is_earlier) }
+    invariant has_spread(held_up, old held_up, targets)
+    invariant every id in pending.items() { held_up.has(id) }
+    invariant every _, held in held_up { is_below(held, bits) }
+    invariant held_up.size > old held_up.size or total_held(held_up, bits) + pending.size <= work
+
+    if narrow(edit held_up, target, waiting, bits) { pending.push(target, is_earlier) }
   }
 }
 
@@ -217,6 +281,9 @@ fn narrow(
   bits: ProofOnly<Size>,
 ) -> Bool {
   proved require every _, held in held_up { is_below(held, bits) }
+  proved require is_below(waiting, bits)
+  claim every _, held in held_up { is_below(held, bits) }
+  claim has_spread(held_up, old held_up, [node])
   claim held_up.size == old held_up.size + if (old held_up).has(node) { 0 } else { 1 }
   claim if (old held_up).has(node) {
     total_held(held_up, bits) + (if result { 1 } else { 0 }) <= total_held(old held_up, bits)

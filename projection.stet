@@ -20,9 +20,15 @@ internal fn machine_for<Role: Name, Label: Name>(
   proved require start < flow.nodes.size and flow.is_among(roles)
   claim never panics
   claim terminates
-  claim if fails unseen { unseen.is_true_in(flow) }
+  claim if fails unseen { unseen.role == role and unseen.is_true_in(flow) }
+  claim if succeeds { result.role == role and result.gates.is_empty() }
+  claim if succeeds and flow.forks.is_empty() { follows_every_run(flow, role, result.states) }
   claim if succeeds {
-    result.role == role and follows_every_run(flow, role, result.states)
+    every state in result.states {
+      every event, _ in state {
+        any edge in flow.edges { view.event_of(role, edge.message) == event }
+      }
+    }
   }
 
   var found = Found<Role, Label> {}, states = List<State<Role, Label>>()
@@ -44,7 +50,9 @@ internal fn machine_for<Role: Name, Label: Name>(
     fail unseen_choice.explain(flow, role, found.history(found.arrivals[id]), futures)
   }
 
-  prove every run: Run<Role, Label> { follows(flow, role, states, run.messages) } by {
+  prove every run: Run<Role, Label> {
+    if flow.forks.is_empty() { follows(flow, role, states, run.messages) }
+  } by {
     run_is_followed(flow, role, found, states, run.messages)
   }
 
@@ -105,7 +113,7 @@ fn Found.transitions(
   proved require @is_sound(flow, role) and id < @next_edges.size
   claim never panics
   claim terminates
-  claim if fails unseen { unseen.is_true_in(flow) }
+  claim if fails unseen { unseen.role == role and unseen.is_true_in(flow) }
   claim @is_sound(flow, role) and @extends(old self)
   claim if succeeds { @is_complete(flow, role, id, result) }
 
@@ -147,7 +155,7 @@ fn Found.state_at(
 
   claim never panics
   claim terminates
-  claim if fails unseen { unseen.is_true_in(flow) }
+  claim if fails unseen { unseen.role == role and unseen.is_true_in(flow) }
   claim @is_sound(flow, role) and @extends(old self)
   claim if succeeds {
     result < @next_edges.size and every seed in seeds { @tracks(flow, role, result, seed) }

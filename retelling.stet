@@ -1,9 +1,10 @@
 // Turns an unseen choice that was found in a role's lane into one about the description. A lane's
 // runs have cues, and go through only one of the role's shares of each step.
+part proofs/retelling
+
 import ./description { Name }
-import ./flow { Edge, EdgeId, ForkId, NodeId, Part, start }
+import ./flow { Edge, EdgeId, ForkId, NodeId, start }
 import ./lane { Actor, Lane, Lanes, Token, bystander }
-import ./machine { Event }
 import ./unseen_choice { Alternative, Boundary, UnseenChoice }
 import ./view
 
@@ -13,15 +14,21 @@ internal fn retell<Role: Name, Label: Name>(
   role: Role,
   unseen: UnseenChoice<Actor, Token>,
 ) -> UnseenChoice<Role, Label> {
-  teller = Teller { lanes, own, in_turn: lanes.of(bystander), role, actor: unseen.role }
+  proved require lanes.has_lane(own, unseen.role) and unseen.is_found_in(own)
+  claim never panics
+  claim terminates
+
+  teller = Teller { lanes, own, in_turn: lanes.of(bystander), actor: unseen.role }
 
   // What lies beyond a share only shows once the role's other shares have ended too. But if that
   // looks just like more of the share, one of those has to supply the difference.
   ends_others =
     [unseen.first.next, unseen.second.next].any(next => next is none | some(:send(_, :join(_, _))))
-  var (first, second) = teller.pair(unseen, ends_others)
-  if first.next == second.next { (first, second) = teller.pair(unseen, ends_others: false) }
+  var (one, other) = teller.outlooks(unseen, ends_others)
+  if one.next == other.next { (one, other) = teller.outlooks(unseen, ends_others: false) }
 
+  first = teller.alternative(role, unseen.first, one)
+  second = teller.alternative(role, unseen.second, other)
   UnseenChoice { role, chooser: first.opening.from, place: unseen.place, first, second }
 }
 
@@ -29,54 +36,73 @@ type Teller<Role: Name, Label: Name> {
   lanes: read Lanes<Role, Label>,
   own: read Lane,
   in_turn: Lane,
-  role: Role,
   actor: Actor,
 }
+  claim start < @own.nodes.size and @in_turn.nodes.size == @own.nodes.size
+  claim every edge in @own.edges { @lanes.knows(edge.message.label) }
+  claim every edge in @in_turn.edges { @lanes.knows(edge.message.label) }
 
-// Retells both alternatives, with different next events if they can have them.
-fn Teller.pair(
-  self,
-  unseen: UnseenChoice<Actor, Token>,
-  ends_others: Bool,
-) -> (Alternative<Role, Label>, Alternative<Role, Label>) {
-  second = @alternative(unseen.second, ends_others, @alternative(unseen.first, ends_others).next)
-  (@alternative(unseen.first, ends_others, second.next), second)
-}
+// A run that's the description's once its cues are dropped, and the role's next message after it.
+data Outlook { run: List<Token>, next: Token?, boundary: Boundary? = none }
 
 fn Teller.alternative(
   self,
+  role: Role,
   side: Alternative<Actor, Token>,
-  ends_others: Bool,
-  unwanted: Event<Role, Label>? = none,
+  outlook: Outlook,
 ) -> Alternative<Role, Label> {
-  story = @story(side, ends_others)
-  (tokens, next, boundary) = match side.next {
-    some(:send(_, :share(_, _))) => @beyond(story, :step_begins, unwanted)
-    some(:send(_, :join(_, _))) | none => @beyond(story, :share_ends, unwanted)
-    some(:send(_, token) | :receive(_, token)) => (story.tokens, @event(token), none)
-  }
+  proved require @can_tell(side) and @knows_all_of(outlook)
 
-  opening = @lanes.message(side.opening.label) else panic("runs don't part at a cue")
-  run = tokens.filter_map(token => @lanes.message(token))
-  Alternative { branch: side.branch, opening, run, next, boundary }
+  next = if outlook.next is some(token) { @lanes.message(token) } else { none }
+  Alternative {
+    branch: side.branch,
+    opening: @lanes.message(side.opening.label) else panic("runs don't part at a cue"),
+    run: outlook.run.filter_map(token => @lanes.message(token)),
+    next: if next is some(message) { view.event_of(role, message) } else { none },
+    boundary: outlook.boundary,
+  }
 }
 
-// Takes a story on to the role's next event, which is beyond a cue or in a share that the story
-// hasn't begun. If there's no such event, the role is finished.
-fn Teller.beyond(
+// Returns both alternatives' outlooks, with different next messages if they can have them.
+fn Teller.outlooks(
   self,
-  story: Story,
-  boundary: Boundary,
-  unwanted: Event<Role, Label>?,
-) -> (List<Token>, Event<Role, Label>?, Boundary?) {
+  unseen: UnseenChoice<Actor, Token>,
+  ends_others: Bool,
+) -> (Outlook, Outlook) {
+  proved require @can_tell(unseen.first) and @can_tell(unseen.second)
+  claim @knows_all_of(result.0) and @knows_all_of(result.1)
+
+  second = @outlook(unseen.second, ends_others, @outlook(unseen.first, ends_others).next)
+  (@outlook(unseen.first, ends_others, second.next), second)
+}
+
+fn Teller.outlook(
+  self,
+  side: Alternative<Actor, Token>,
+  ends_others: Bool,
+  unwanted: Token? = none,
+) -> Outlook {
+  proved require @can_tell(side)
+  claim @knows_all_of(result)
+
+  story = @story(side, ends_others)
+  next = side.next.map(event => lane.token_of(event))
+  if next is some(:message(_)) { return Outlook { run: story.tokens, next } }
+
+  // The role's next message is beyond a cue, or in a share that the story hasn't begun.
+  boundary: Boundary = if next is some(:share(_, _)) { :step_begins } else { :share_ends }
   for node in [story.node] + story.idle.reversed() {
     path = @to_event(node, story.may_join, unwanted) else @to_event(node, story.may_join, none)
-    var tokens = path else continue
-    last = tokens.pop() else panic("a path has its goal")
-    return (story.tokens + tokens, @event(last), boundary)
+    if path is some(tokens) {
+      return Outlook {
+        run: story.tokens + tokens[..tokens.size - 1],
+        next: tokens.last(),
+        boundary,
+      }
+    }
   }
 
-  (story.tokens, none, none)
+  Outlook { run: story.tokens, next: none }
 }
 
 // A run in a lane, with the role's other shares filled in.
@@ -94,6 +120,11 @@ data Story {
 // The other shares go where the role picks one, so that both runs have them at the same point.
 // Those of a step that's still under way are left out, unless `ends_others` asks for them.
 fn Teller.story(self, side: Alternative<Actor, Token>, ends_others: Bool) -> Story {
+  proved require @can_tell(side)
+  claim never panics
+  claim terminates
+  claim @is_sound(result)
+
   var under_way = List<(Size, ForkId)>()
   for at, message in side.run {
     if message.label is :share(fork, _) { under_way.push((at, fork)) }
@@ -103,12 +134,17 @@ fn Teller.story(self, side: Alternative<Actor, Token>, ends_others: Bool) -> Sto
   var story = Story {}
   if ends_others { story.may_join = under_way.map(open => open.1) }
   for at, message in side.run {
+    invariant @is_sound(story) and @own.after(start, side.run[..at]) == story.node
+
+    proof view.joins(@own, bystander, start, side.run[..at + 1], side.run[at + 1..])
     exits = @own.nodes[story.node].exits.map(exit => @own.edges[exit])
     for other in exits {
-      :share(fork, index) = other.message.label else continue
+      invariant @is_sound(story)
+
+      :share(fork, _) = other.message.label else continue
       if other.message == message { continue }
       if (ends_others or not under_way.has((at, fork)))
-          and @way_through(@own.forks[fork].parts[index]) is some(tokens) {
+          and @way_through(fork, other.target) is some(tokens) {
         story.tokens.append(tokens)
       } else {
         story.idle.push(other.target)
@@ -123,31 +159,33 @@ fn Teller.story(self, side: Alternative<Actor, Token>, ends_others: Bool) -> Sto
   story
 }
 
-// Returns one whole run of a part that has a message, or none if it has no way to end.
-fn Teller.way_through(self, whole: Part) -> List<Token>? {
-  shortest_path(@in_turn, whole.first, _ => true, edge => edge.target == whole.end)
+// Returns one whole run of the fork's part that starts at `first`, or none if it has no way to end.
+fn Teller.way_through(self, fork: ForkId, first: NodeId) -> List<Token>? {
+  proved require first < @own.nodes.size
+  claim if result is some(tokens) { @knows(tokens) }
+
+  shortest_path(@in_turn, first, _ => true, edge => @in_turn.fork_at.get(edge.target) == fork)
 }
 
 // Returns a path whose last edge is the role's first event on it.
-fn Teller.to_event(
-  self,
-  node: NodeId,
-  may_join: [ForkId],
-  unwanted: Event<Role, Label>?,
-) -> List<Token>? {
+fn Teller.to_event(self, node: NodeId, may_join: [ForkId], unwanted: Token?) -> List<Token>? {
+  proved require node < @own.nodes.size
+  claim if result is some(tokens) { tokens.size > 0 and @knows(tokens) }
+
   shortest_path(
     @own,
     node,
-    edge => match edge.message.label {
-      :join(fork, _) => may_join.has(fork)
-      else => @event(edge.message.label) is none
+    edge => if edge.message.label is :join(fork, _) {
+      may_join.has(fork)
+    } else {
+      not @is_event(edge)
     },
-    edge => @event(edge.message.label) is some(event) and event != unwanted,
+    edge => @is_event(edge) and edge.message.label != unwanted,
   )
 }
 
-fn Teller.event(self, token: Token) -> Event<Role, Label>? {
-  view.event_of(@role, try @lanes.message(token))
+fn Teller.is_event(self, edge: Edge<Actor, Token>) -> Bool {
+  edge.message.label is :message(_) and edge.message.involves(@actor)
 }
 
 // Returns the labels of edges that may be passed, and then of one that's a goal.
@@ -157,10 +195,20 @@ fn shortest_path(
   may_pass: fn(Edge<Actor, Token>) -> Bool,
   is_goal: fn(Edge<Actor, Token>) -> Bool,
 ) -> List<Token>? {
+  proved require from < lane.nodes.size
+  claim if result is some(tokens) { tokens.size > 0 and are_labels(lane, tokens) }
+
   var arrivals = Map<NodeId, EdgeId?>(), done = 0
   arrivals[from] = none
   while done < arrivals.size {
-    for exit in lane.nodes[arrivals.key_at(done)].exits {
+    invariant is_tree(lane, arrivals)
+    decreases lane.nodes.size - done
+
+    proof lane.has_few_nodes(arrivals.keys())
+    node = arrivals.key_at(done)
+    for exit in lane.nodes[node].exits {
+      invariant is_tree(lane, arrivals) and arrivals.has(node)
+
       edge = lane.edges[exit]
       if is_goal(edge) { return path_ending(lane, arrivals, exit) }
       if may_pass(edge) { _ = arrivals.position_or_insert(edge.target, exit) }
@@ -173,8 +221,16 @@ fn shortest_path(
 }
 
 fn path_ending(lane: Lane, arrivals: Map<NodeId, EdgeId?>, last: EdgeId) -> List<Token> {
+  proved require is_tree(lane, arrivals)
+    and last < lane.edges.size
+    and arrivals.has(lane.edges[last].source)
+  claim result.size > 0 and are_labels(lane, result)
+
   var path: List<EdgeId> = [last], node = lane.edges[last].source
   while arrivals[node] is some(edge) {
+    invariant arrivals.has(node) and path.size > 0 and every id in path { id < lane.edges.size }
+    decreases arrivals.position(node) else 0
+
     path.push(edge)
     node = lane.edges[edge].source
   }

@@ -1,10 +1,23 @@
 // What a description means: the runs that it allows. Only claims use this. It reads the steps one
-// message at a time, and knows nothing of graphs or machines.
+// message at a time, and knows nothing of graphs or machines. It has no reading of a side-by-side
+// step, so the claims that use it are about descriptions that have none.
 import ./description { Message, Name, Step }
 import ./machine { Event }
 
 // Messages in the order in which they're sent. It may be of any length.
 pub spec data Run<Role, Label> { messages: List<Message<Role, Label>> }
+
+// Whether there's no side-by-side step, at any depth.
+pub spec fn is_sequential<Role: Name, Label: Name>(steps: [Step<Role, Label>]) -> Bool {
+  every step in steps {
+    match step {
+      :message(_, _, _) | :repeat(_) => true
+      :choice(_, branches) => every branch in branches { is_sequential(branch.steps) }
+      :loop(_, body) => is_sequential(body)
+      :side_by_side(_) => false
+    }
+  }
+}
 
 // Whether a conversation may begin with these messages.
 pub spec fn allows<Role: Name, Label: Name>(

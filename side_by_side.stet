@@ -9,10 +9,14 @@ import ./view
 // Fails if the role would have to act on a choice that it wasn't told about.
 internal fn machine_for<Role: Name, Label: Name>(
   lanes: Lanes<Role, Label>,
-  roles: Set<Role>,
   role: Role,
 ) -> Machine<Role, Label> {
-  actor = lane.position_in(roles, role)
+  proved require lanes.roles.has(role)
+  claim never panics
+  claim terminates
+  claim if succeeds { result.role == role }
+
+  actor = lane.position_in(lanes.roles, role)
   own = lanes.of(actor)
   with_cues = projection.machine_for(own, lanes.actors, actor) catch unseen {
     fail retelling.retell(lanes, own, role, unseen)
@@ -21,6 +25,15 @@ internal fn machine_for<Role: Name, Label: Name>(
   // A state in which the role sends a cue has nothing else, and becomes a gate.
   var states = List<State<Role, Label>>(), gates = Map<StateId, Gate>()
   for id, state in with_cues.states {
+    invariant states.size == id
+    invariant every done in states {
+      every _, next in done { next < with_cues.states.size }
+    }
+
+    invariant every at, gate in gates {
+      at < id and states[at].is_empty() and gate.is_within(with_cues.states.size)
+    }
+
     if gate_of(state) is some(gate) {
       gates[id] = gate
       states.push(Map())
@@ -46,11 +59,14 @@ fn events_of<Role: Name, Label: Name>(
   role: Role,
   state: State<Actor, Token>,
 ) -> State<Role, Label> {
+  proved require every numbered, _ in state { lanes.knows(lane.token_of(numbered)) }
+  claim every _, next in result {
+    any _, target in state { target == next }
+  }
+
   var events: State<Role, Label> = Map()
   for numbered, next in state {
-    token = match numbered {
-      :send(_, label) | :receive(_, label) => label
-    }
+    token = lane.token_of(numbered)
 
     if lanes.message(token) is some(message) and view.event_of(role, message) is some(event) {
       events[event] = next

@@ -111,6 +111,29 @@ Alternative<Role: Shown, Label: Shown> is Shown {
   }
 }
 
+// What's known of an unseen choice in any graph, even one that isn't a description's.
+internal spec fn UnseenChoice.is_found_in<Role: Name, Label: Name>(
+  self,
+  flow: Flow<Role, Label>,
+) -> Bool {
+  @chooser != @role
+    and @first.opening != @second.opening
+    and @first.opening.from == @chooser
+    and @second.opening.from == @chooser
+    and @first.is_found_in(flow, @role)
+    and @second.is_found_in(flow, @role)
+}
+
+internal spec fn Alternative.is_found_in<Role: Name, Label: Name>(
+  self,
+  flow: Flow<Role, Label>,
+  role: Role,
+) -> Bool {
+  flow.after(start, @run) is not none
+    and (any edge in flow.edges { edge.message == @opening })
+    and (@next is none or any edge in flow.edges { view.event_of(role, edge.message) == @next })
+}
+
 // `history` is the role's events up to the point at which it has the conflict.
 internal fn explain<Role: Name, Label: Name>(
   flow: Flow<Role, Label>,
@@ -157,6 +180,8 @@ internal fn explain<Role: Name, Label: Name>(
     prove flow.edges[one[fork]].source == flow.edges[other[fork]].source
   }
 
+  proof choice_is_anothers(flow, role, history, conflict, one, other, fork, side, other_side)
+  prove unseen.is_found_in(flow)
   unseen
 }
 

@@ -2,6 +2,15 @@
 // the description there, and each edge either leads to the right node or is still loose.
 part of flow
 
+// From its first fork on, nothing is claimed of the graph's runs.
+spec fn Builder.has_forks(self) -> Bool { @flow.forks.size > 0 }
+
+spec fn Builder.has_built(self, built: BuiltPart) -> Bool {
+  (if built.first is some(first) { first < @flow.nodes.size } else { true })
+    and (every edge in built.loose { edge < @flow.edges.size })
+    and every fork in built.loose_forks { fork < @flow.forks.size }
+}
+
 // What's been built stays, though an edge's target may be set later.
 spec fn Builder.extends(self, before: Builder<Role, Label>) -> Bool {
   before.flow.nodes.is_prefix_of(@flow.nodes) and @keeps_edges(before)
@@ -10,6 +19,7 @@ spec fn Builder.extends(self, before: Builder<Role, Label>) -> Bool {
 spec fn Builder.keeps_edges(self, before: Builder<Role, Label>) -> Bool {
   before.points.is_prefix_of(@points)
     and before.flow.edges.size <= @flow.edges.size
+    and before.flow.forks.size <= @flow.forks.size
     and every id, edge in before.flow.edges {
       @flow.edges[id].source == edge.source and @flow.edges[id].message == edge.message
     }
@@ -18,7 +28,8 @@ spec fn Builder.keeps_edges(self, before: Builder<Role, Label>) -> Bool {
 // The description says that this is what's left after the edge.
 spec fn Builder.leads_to(self, edge: EdgeId, point: Rest<Role, Label>) -> Bool {
   edge < @flow.edges.size
-    and runs.next(@points[@flow.edges[edge].source], @flow.edges[edge].message) == point
+    and (@has_forks()
+      or runs.next(@points[@flow.edges[edge].source], @flow.edges[edge].message) == point)
 }
 
 spec fn Builder.is_tied(self, edge: EdgeId) -> Bool {
@@ -38,7 +49,7 @@ spec fn Builder.drops_no_edge(self, before: Builder<Role, Label>, ends: [EdgeId]
 // The node has an exit for every message that the description allows there.
 spec fn Builder.is_complete(self, node: NodeId) -> Bool {
   node < @points.size and every message: Message<Role, Label> {
-    if runs.next(@points[node], message) is not none {
+    if not @has_forks() and runs.next(@points[node], message) is not none {
       any edge in @flow.edges { edge.source == node and edge.message == message }
     }
   }
@@ -50,6 +61,7 @@ spec fn Builder.is_complete_from(self, first: Int) -> Bool {
 
 // This is what's left of the description to be built.
 spec fn Builder.is_at(self, rest: Rest<Role, Label>) -> Bool {
+  if @has_forks() { return true }
   (every edge in @loose { @leads_to(edge, runs.settled(rest, true)) })
     and @stands_for(start, @whole, rest)
     and every i, enclosing in @loops {
@@ -78,7 +90,7 @@ proof fn follows_description<Role: Name, Label: Name>(
   steps: [Step<Role, Label>],
   run: [Message<Role, Label>],
 ) {
-  require builder.points.size > 0, builder.is_complete_from(0)
+  require not builder.has_forks(), builder.points.size > 0, builder.is_complete_from(0)
   require builder.points[start] == runs.settled(:steps(steps, :nothing), false)
   require every id in 0..builder.flow.edges.size { builder.is_tied(id) }
   claim if builder.flow.after(start, run) is some(node) {

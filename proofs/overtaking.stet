@@ -31,6 +31,24 @@ spec fn are_held<Role: Name, Label: Name>(
   }
 }
 
+// Holding fewer roles up elsewhere doesn't undo that.
+proof fn stays_handled<Role: Name, Label: Name>(
+  roles: Set<Role>,
+  before: Map<NodeId, BitSet>,
+  held_up: Map<NodeId, BitSet>,
+  role: Role,
+  rivals: BitSet,
+  edge: Edge<Role, Label>,
+) {
+  require is_handled(roles, before, role, rivals, edge)
+  require identical(held_up.get(edge.source), before.get(edge.source))
+  require if before.get(edge.target) is some(held) {
+    held_up.get(edge.target) is some(now) and is_within(now, held)
+  }
+
+  claim is_handled(roles, held_up, role, rivals, edge)
+}
+
 proof fn search_covers_run<Role: Name, Label: Name>(
   flow: Flow<Role, Label>,
   roles: Set<Role>,
@@ -58,6 +76,17 @@ proof fn search_covers_run<Role: Name, Label: Name>(
   if run.size > 0 {
     search_covers_run(flow, roles, held_up, role, rivals, first, rival, run[..run.size - 1])
   }
+}
+
+// The only new nodes are targets, and no more roles are held up at the others than were.
+spec fn has_spread(
+  held_up: Map<NodeId, BitSet>,
+  before: Map<NodeId, BitSet>,
+  targets: [NodeId],
+) -> Bool {
+  before.size <= held_up.size
+    and (every id, _ in held_up { before.has(id) or targets.has(id) })
+    and every id, held in before { held_up.get(id) is some(now) and is_within(now, held) }
 }
 
 spec fn is_within(inner: BitSet, outer: BitSet) -> Bool {

@@ -14,6 +14,7 @@ pub spec fn can_explain<Role: Name, Label: Name>(
     and conflict.0 is :event_at(one)
     and if conflict.1 is :event_at(other) {
       flow.edges[one].message != flow.edges[other].message
+        and flow.edges[one].source != flow.edges[other].source
     } else {
       true
     }
@@ -292,6 +293,61 @@ proof fn has_one_more_event<Role: Name, Label: Name>(
   }
 }
 
+// The role would have seen its own choice, unless that's yet to come. But conflicting events are at
+// different nodes.
+proof fn choice_is_anothers<Role: Name, Label: Name>(
+  flow: Flow<Role, Label>,
+  role: Role,
+  history: [Event<Role, Label>],
+  conflict: Conflict,
+  one: [EdgeId],
+  other: [EdgeId],
+  fork: Size,
+  side: Alternative<Role, Label>,
+  other_side: Alternative<Role, Label>,
+) {
+  require can_explain(flow, role, history, conflict)
+  require is_path_to(flow, role, history, conflict.0, one),
+    is_path_to(flow, role, history, conflict.1, other)
+  require side.describes(flow, role, one, fork, conflict.0),
+    other_side.describes(flow, role, other, fork, conflict.1)
+  require one[..fork] == other[..fork], one[fork] != other[fork]
+  claim side.is_found_in(flow, role) and other_side.is_found_in(flow, role)
+  claim side.opening != other_side.opening and side.opening.from == other_side.opening.from
+  claim side.opening.from != role
+
+  linked_path_leads(flow, one, fork)
+  linked_path_leads(flow, other, fork)
+  prove flow.edges[one[fork]].source == flow.edges[other[fork]].source
+  own_opening_is_seen(flow, role, history, conflict.0, one, fork)
+  own_opening_is_seen(flow, role, history, conflict.1, other, fork)
+}
+
+proof fn own_opening_is_seen<Role: Name, Label: Name>(
+  flow: Flow<Role, Label>,
+  role: Role,
+  history: [Event<Role, Label>],
+  future: Future,
+  path: [EdgeId],
+  fork: Size,
+) {
+  require is_path_to(flow, role, history, future, path), fork < path.size
+
+  spec seen = events_of(role, messages(flow, path[..fork])).size
+  spec opening = flow.edges[path[fork]].message
+  claim if opening.from == role {
+    history.get(seen) == :send(opening.to, opening.label)
+      or (seen == history.size and future == :event_at(path[fork]))
+  }
+
+  run = before_future(path, future)
+  if fork < run.size {
+    prove messages(flow, path[..fork + 1]) == messages(flow, path[..fork]) + [opening]
+    prove messages(flow, run) == messages(flow, path[..fork + 1]) + messages(flow, run[fork + 1..])
+    view.joins(flow, role, start, messages(flow, path[..fork + 1]), messages(flow, run[fork + 1..]))
+  }
+}
+
 spec data Description<Role, Label> { steps: List<Step<Role, Label>> }
 
 internal spec fn UnseenChoice.is_true_in<Role: Name, Label: Name>(
@@ -299,7 +355,7 @@ internal spec fn UnseenChoice.is_true_in<Role: Name, Label: Name>(
   flow: Flow<Role, Label>,
 ) -> Bool {
   opaque
-  every description: Description<Role, Label> {
+  @is_found_in(flow) and every description: Description<Role, Label> {
     if flow.has_runs_of(description.steps) { @is_true_of(description.steps) }
   }
 }
