@@ -259,7 +259,6 @@ fn Builder.add_steps(edit self, steps: [Step<Role, Label>], outside: ProofOnly<R
   for index, step in steps {
     invariant @extends(old self) and identical(@loops, old @loops)
     invariant @is_at(:steps(steps[index..], outside))
-    invariant if runs.is_sequential(steps) { @flow.forks.size == old @flow.forks.size }
 
     // No edge has been forgotten, and each new node has all its exits.
     invariant @drops_no_edge(old self, []) and @is_complete_from(old @points.size)
@@ -422,9 +421,6 @@ fn Builder.add_side_by_side(
   fork_edge = @flow.edges.size
   outer = Frozen.of(@trail)
   for index, steps in parts {
-    invariant fork < @flow.forks.size and @extends(old self) and identical(@loops, old @loops)
-    invariant every each in built { @has_built(each) }
-
     @trail = :inside(outer, index)
     (first_node, first_edge) = (@flow.nodes.size, @flow.edges.size)
     @parts.push(OpenPart { first_node, first_edge, fork_edge })
@@ -441,7 +437,6 @@ fn Builder.add_side_by_side(
 
   @trail = outer.value
   for each in built {
-    invariant fork < @flow.forks.size and @extends(old self) and identical(@loops, old @loops)
     invariant every other in built { @has_built(other) }
 
     @loose = each.loose

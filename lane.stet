@@ -118,8 +118,6 @@ internal fn Lanes.of(self, actor: Actor) -> Lane {
   needed = @leading_to(own)
   var cues = Map<NodeId, Cue>()
   for id, fork in lane.forks {
-    invariant every _, cue in cues { cue.is_within(lane.nodes.size) }
-
     add_cues(edit cues, id, fork, own, needed, proof_only(lane.nodes.size))
   }
 
@@ -129,7 +127,6 @@ internal fn Lanes.of(self, actor: Actor) -> Lane {
     if lane.nodes[source].exits.size > 0 { continue }
     match cues.get(source) else continue {
       :split(fork, targets) => for index, target in targets {
-        invariant @has_lane(lane, actor)
         invariant every exit in lane.nodes[source].exits {
           lane.edges[exit].message is Message { from, label: :share(_, earlier), .. }
             and from == actor

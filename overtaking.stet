@@ -169,15 +169,7 @@ fn past_fork(
   }
 
   // If the search stopped short of a part's end, that part holds up every rival.
-  for each in fork.parts {
-    invariant every bit: Int {
-      if waiting.has(bit) {
-        any _, held in held_up { held.has(bit) }
-      }
-    }
-
-    waiting.add_all(try held_up.get(each.end))
-  }
+  for each in fork.parts { waiting.add_all(try held_up.get(each.end)) }
 
   ([next], waiting)
 }
@@ -200,9 +192,6 @@ fn spread(
 
   for target in targets {
     invariant has_spread(held_up, old held_up, targets)
-    invariant every id in pending.items() { held_up.has(id) }
-    invariant every _, held in held_up { is_below(held, bits) }
-    invariant held_up.size > old held_up.size or total_held(held_up, bits) + pending.size <= work
 
     if narrow(edit held_up, target, waiting, bits) { pending.push(target, is_earlier) }
   }

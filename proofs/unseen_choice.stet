@@ -316,9 +316,6 @@ proof fn choice_is_anothers<Role: Name, Label: Name>(
   claim side.opening != other_side.opening and side.opening.from == other_side.opening.from
   claim side.opening.from != role
 
-  linked_path_leads(flow, one, fork)
-  linked_path_leads(flow, other, fork)
-  prove flow.edges[one[fork]].source == flow.edges[other[fork]].source
   own_opening_is_seen(flow, role, history, conflict.0, one, fork)
   own_opening_is_seen(flow, role, history, conflict.1, other, fork)
 }
