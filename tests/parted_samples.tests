@@ -52,7 +52,8 @@ pub fn small(edit rng: Rng, kind: Kind) -> Steps {
   }
 }
 
-fn count(steps: Steps, is_wanted: fn(Step<Int, Int>) -> Bool) -> Int {
+// Counts steps at every depth.
+pub fn count(steps: Steps, is_wanted: fn(Step<Int, Int>) -> Bool) -> Int {
   var pending = steps, found = 0
   while pending.pop() is some(step) {
     if is_wanted(step) { found += 1 }

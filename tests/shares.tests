@@ -121,6 +121,24 @@ test "two conversations with one role in common can run side by side, each as it
   }
 }
 
+test "a role's machine has gates just if the role is in two parts of one step" (seed: u64) {
+  kind = each(Kind.all)
+  var rng = random.new(seed)
+  (steps, protocol) = parted_samples.accepted(edit rng, kind)
+  for role in protocol.roles() {
+    splits = parted_samples.count(
+      steps,
+      step => step is :side_by_side(parts) and parts.count(own => mentions(own, role)) > 1,
+    )
+    expect protocol.machine(role).gates.count((_, gate) => gate is :split(_)) == splits
+    expect protocol.machine(role).gates.is_empty() == (splits == 0)
+  }
+}
+
+fn mentions(steps: Steps, role: Int) -> Bool {
+  events_of(role, meaning.of(steps).messages_from(0)).size > 0
+}
+
 // Gives every role but 0 a new name.
 fn renamed(steps: Steps) -> Steps {
   steps.map(step => match step {
