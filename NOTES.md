@@ -2,9 +2,9 @@
 
 ## Open questions about the spec
 - **May a role go past a side-by-side step if a choice can send one of its parts into an endless
-  loop?** A role doesn't wait for the others' shares, but no run has the later steps once that branch
-  is taken. We keep to the runs: a role that has later steps must be told of that choice, as it must
-  without the step, and in that branch it stops after its own shares.
+  loop?** A role doesn't wait for the others' shares, but no run has the later steps once that
+  branch is taken. We keep to the runs: a role that has later steps must be told of that choice, as
+  it must without the step, and in that branch it stops after its own shares.
 
 ## Rules that must always hold
 1. If everyone follows their machine, nobody is left waiting for a message that will never come.
@@ -13,33 +13,33 @@
 3. Every run that the description allows is accepted by all the monitors.
 4. The monitors, taken together, allow no conversation that the description doesn't. Messages of
    different parts may cross, so two roles may see the parts interleaved differently.
-5. A description in which a role would have to act on a choice that it wasn't told about is rejected,
-   with that role and two branches that it really can't tell apart.
+5. A description in which a role would have to act on a choice that it wasn't told about is
+   rejected, with that role and two branches that it really can't tell apart.
 6. A monitor that refuses an event stays as it was, and says exactly what it would have accepted.
-7. Every description gets a protocol or a rejection, unless it's too large for the memory or nested too
-   deeply for the stack.
+7. Every description gets a protocol or a rejection, unless it's too large for the memory or nested
+   too deeply for the stack.
 8. No part holds up another. Once a role has reached a side-by-side step, what it may do next in one
    part never depends on how far it has got in another.
-9. A machine says exactly what its monitor accepts. Its size adds up over the parts, and a role that's
-   never in two parts at once has an ordinary one.
+9. A machine says exactly what its monitor accepts. Its size adds up over the parts, and a role
+   that's never in two parts at once has an ordinary one.
 10. A description with no side-by-side step doesn't pay for that step, in answers, time or proofs.
 
 ## Other rules
-- The choice that's blamed is the one at which the two runs part, even if it's a choice inside that one
-  that the role needs telling of.
+- The choice that's blamed is the one at which the two runs part, even if it's a choice inside that
+  one that the role needs telling of.
 - A repeat that leaves its part is reported as that, even if it also comes before its loop's first
   message.
 - A role that's in several parts must know which side-by-side step has begun, even if two branches
-  have steps that are written alike. A role that's in just one part needn't know when the step begins
-  or ends.
+  have steps that are written alike. A role that's in just one part needn't know when the step
+  begins or ends.
 - Only one of a description's problems is reported. Malformed steps come first, and then each role's
   unseen choices, in the order in which the roles are first mentioned. A race between a role's peers
   comes after that role's other doubts.
 - Two branches may begin with the same label if they're addressed to different roles.
 - A loop needn't have a way out. A role that such a loop goes on without is finished.
 - An empty description is accepted, and has no roles.
-- A monitor only orders its own role's events. Messages that share no role may happen in either order,
-  whichever the description lists first.
+- A monitor only orders its own role's events. Messages that share no role may happen in either
+  order, whichever the description lists first.
 - A machine may have several states that behave alike, since it isn't minimized.
-- A role may be left waiting for as long as others choose to go round a loop, if it's needed whenever
-  they leave it. That doesn't count as being stuck.
+- A role may be left waiting for as long as others choose to go round a loop, if it's needed
+  whenever they leave it. That doesn't count as being stuck.

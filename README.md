@@ -1,8 +1,9 @@
 # conversation
 
-Describe a conversation among several roles once, as messages, choices and loops. This Stet package
-derives each role's state machine, and a monitor that checks its sends and receives. If a role would
-have to act on a choice that it was never told about, the description is rejected.
+Describe a conversation among several roles once, as messages, choices, loops and parts that run
+side by side. This Stet package derives each role's state machine, and a monitor that checks its
+sends and receives. If a role would have to act on a choice that it was never told about, the
+description is rejected.
 
 Add it to your project with `stet add PATH_TO_THIS_FOLDER local/conversation`.
 
@@ -57,7 +58,7 @@ demo/main.stet is a longer example.
 ## Describing a conversation
 
 Roles and labels can be any types that can be a Map's key and own their data, such as variants,
-numbers, Text and records of those. A description is a list of steps, so parts join with `+`.
+numbers, Text and records of those. A description is a list of steps, so two join with `+`.
 
 | Step | Meaning |
 |-|-|
@@ -65,13 +66,14 @@ numbers, Text and records of those. A description is a list of steps, so parts j
 | `:choice(chooser, branches)` | The chooser picks a `Branch { to, label, steps }`, and begins it by sending `label` to `to`. The steps after the choice come next. |
 | `:loop(name, steps)` | Runs the steps. Reaching their end leaves the loop. |
 | `:repeat(name)` | Goes back to the start of the nearest enclosing loop with that name. |
+| `:side_by_side(parts)` | Runs every part, each a list of steps, interleaved in any way. A role goes on to the later steps once it has done its own share of every part. |
 
 `project(steps)` returns a `Protocol`, or fails with one of two cases. Each has a `place`, which is
-the path of indexes, from 0, through the lists of steps and branches.
+the path of indexes, from 0, through the lists of steps, branches and parts.
 
 - `:malformed(m)` is a message to oneself, a choice with no branches or with two that begin with the
-  same message, a repeat that's outside its loop or before the loop's first message, or a step that
-  can't be reached.
+  same message, a repeat that's outside its loop or before the loop's first message, a step that
+  can't be reached, two parts that would share a queue, or a repeat that leaves its part.
 - `:unseen_choice(u)` gives the `role`, the `chooser`, and the `first` and `second` of two branches
   that the role can't tell apart. Each has its index, its opening message, a run that takes it, and
   what the role has to do after that run.
@@ -88,28 +90,87 @@ The check is conservative, so it turns some safe conversations away. The usual c
 chooser to send the role a different message in each branch. If a branch has choices inside it, look
 at the two runs too, since the role may need telling of one of those instead.
 
+## Parts that run side by side
+
+Here a shop asks two carriers at once, and makes an offer when both have answered:
+
+```stet
+fn quote(carrier: Text) -> List<Step<Text, Text>> {
+  [:message("shop", carrier, "ask"), :message(carrier, "shop", "price")]
+}
+
+fn shipping() -> List<Step<Text, Text>> {
+  [:side_by_side([quote("x"), quote("y")]), :message("shop", "buyer", "offer")]
+}
+```
+
+Parts may be empty, and may hold any steps, including this one. No two may have messages from the
+same sender to the same receiver, though opposite directions are fine. Messages of different parts
+may cross in transit. If a part has no way to end, nothing can follow the step, but the parts beside
+it still run.
+
+Nobody need be told which part moves first. Real choices are checked as ever, and a role that's in
+several parts has to know two more things:
+
+5. That the step has begun.
+6. When each of its shares is over.
+
+If it can't, the rejection's alternative has a `boundary`, which is `:step_begins` or `:share_ends`.
+If a choice can send a part into an endless loop, any role that has later steps must be told of it.
+
+A role that's never in two parts at once has an ordinary machine. Any other machine also has
+`gates`, which map some of its states to a way on that takes no event. This is the shop's:
+
+```text
+0: split -> 1 and 2
+1: send ask to x -> 3
+2: send ask to y -> 4
+3: receive price from x -> 5
+4: receive price from y -> 5
+5: join 2 shares -> 6
+6: send offer to buyer -> 7
+7: finished
+```
+
+- At `:split(states)`, the role is in all of those states at once, one for each share. Each moves on
+  its own, and may split again.
+- At `:join(count, next)`, a share waits until that many are there. They then end, and the role goes
+  on to `next`.
+- A state with no events and no gate has nothing more to do. A share that ends there never joins.
+  The role has finished when none of the states that it's in has an event.
+
 ## Following it
 
 The package carries no messages. It needs those from each role to each other to arrive reliably and
 in order. **Keep a queue for each sender, and read only from the peers in `waiting_for()`.** Another
 peer's message may arrive early, and has to stay queued until then.
 
+**In a side-by-side step, keep every share going.** A monitor may then expect sends and receives
+together. Don't block on one peer, or wait to read while you have something to send, since the other
+side may be doing the same. Send when you're ready, read from whichever peer in `waiting_for()` has
+a message, and ask again after each event. The sends of one share are alternatives, but those of
+different shares all have to be made.
+
 | Call | What it does |
 |-|-|
 | `protocol.roles()` | Lists the roles. |
-| `protocol.machine(role)` | Returns a role's machine. Its `states` each map an event to the next state, starting from state 0. |
+| `protocol.machine(role)` | Returns a role's machine. Its `states` each map an event to the next state, starting from state 0. Its `gates` are described above. |
 | `protocol.monitor(role)` | Returns a new monitor, for one role in one run. Like `machine`, it fails with `UnknownRole` if the description never mentions the role. |
 | `monitor.send(to, label)`, `monitor.receive(from, label)`, `monitor.step(event)` | Accepts an event, or fails with `Unexpected { role, event, expected }` and stays as it was. |
-| `monitor.expected()` | Lists the events that it would accept: all `:send(to, label)`, or all `:receive(from, label)`. |
-| `monitor.waiting_for()` | Lists the peers to read from. It's empty unless it's the role's turn to receive. |
-| `monitor.is_finished()` | Says whether the role's part is over. |
-| `monitor.state` | The machine's current state. |
+| `monitor.expected()` | Lists the events that it would accept: all `:send(to, label)`, or all `:receive(from, label)`. In a side-by-side step, it lists those of every unfinished share. |
+| `monitor.waiting_for()` | Lists the peers to read from, which are the senders of the expected receives. |
+| `monitor.is_finished()` | Says whether the role has nothing more to do, in any share or after them. |
+| `monitor.state`, `monitor.shares` | The machine's current state. While that's a split, `shares` has the state of each share, and otherwise it's empty. |
 
 ## Time and size
 
-Accepting an event is one hash lookup. Projecting 100,000 messages between two roles takes about
-0.1 s. With many roles or branches, the time grows with the square of the description's size, so
-1,000 roles with 7,000 messages take a few seconds.
+Accepting an event is one hash lookup, or in a side-by-side step about one for each share.
+Projecting 100,000 messages between two roles takes about 0.1 s. With many roles or branches, the
+time grows with the square of the description's size, so 1,000 roles with 7,000 messages take a few
+seconds.
+
+A machine's size adds up over the parts. A chair that asks 1,000 voters side by side, in rounds, has
+4,002 states. Projecting that and taking the chair through a round takes about 1 s.
 
 A machine can be exponentially large, and nothing limits that, so don't project descriptions from
 people you don't trust. It happens when a role's last n messages all bear on where the conversation
@@ -117,16 +178,15 @@ may be, even if it does the same wherever that is. Say that a logger hears `ok` 
 reading, and that a `bad` may begin a recheck of 22 readings. Its machine has 4 million states, and
 takes 20 s to find. The cure is to tell it when a recheck begins.
 
-Choices or loops that are nested too deeply overflow the stack, which is a panic. On a native build
-with Text for roles and labels, 80,000 levels fit and 100,000 don't. Larger types leave room for
-fewer.
+Steps that are nested too deeply overflow the stack, which is a panic. On a native build with Text
+for roles and labels, 80,000 levels fit and 150,000 don't. Larger types leave room for fewer.
 
 ## What's proved, and what's tested
 
 The proofs cover any types of role and label, and any number of roles, messages and moves. They
 assume that memory and time don't run out.
 
-Proved of every description that `project` accepts:
+Proved of every description that `project` accepts, **if it has no side-by-side step**:
 - Each role's monitor accepts its part of every run that the description allows.
 - Participants who follow their machines never read a message that they don't expect.
 - They never deadlock. If nobody can move, everyone has finished and every message has been read.
@@ -135,16 +195,21 @@ Proved of every description that `project` accepts:
   promised, since a chooser may go round a loop forever.
 - Whatever they do is part of one run that the description allows.
 
-Proved of the calls:
-- `project` ends with a protocol or a rejection. Its only panic is overflowing the stack.
+Proved of the calls, for those same descriptions:
 - In an `:unseen_choice`, the description allows both runs, and they look the same to the role. Each
   `next` really can follow its run, or the role really has nothing more to do, and the two differ.
   The runs part where the chooser sends one opening or the other.
-- `protocol.machine` and `protocol.monitor` give the role's own machine, and a new monitor is at its
-  start. They fail just for a role that `protocol.roles()` doesn't list.
-- A monitor accepts exactly the events that its machine's state lists, and takes that transition. If
-  it refuses one, it stays as it was and names those events. Neither can panic. `expected`,
-  `waiting_for` and `is_finished` agree with that state.
+- No machine has a gate. A new monitor is at its machine's start, and takes the transition for each
+  event that it accepts.
+
+Proved of the calls, **with or without that step**:
+- `project` ends with a protocol or a rejection. Its only panic is overflowing the stack.
+- `protocol.machine` and `protocol.monitor` give the role's own machine. They fail just for a role
+  that `protocol.roles()` doesn't list.
+- A monitor accepts exactly the events that its state and its shares' states list. If it refuses
+  one, it stays as it was and names those events. Neither can panic. `expected`, `waiting_for` and
+  `is_finished` agree with those states.
+- An event of one share leaves every other share where it was, unless that's waiting at a gate.
 
 The proofs stop at two definitions, which are short enough to read. runs.stet says which runs a
 description allows. network.stet says what following a machine means: each pair has a queue that's
@@ -153,6 +218,12 @@ that peer. Your transport and your participants aren't covered, and nor is a sen
 full queue.
 
 Only tested, on examples and on random descriptions with up to seven roles:
+- For a description with a side-by-side step, everything in the first two lists above: that every
+  run is accepted, that nobody is surprised or stuck, that no message is left unread, that nobody
+  strays, and that a rejection is true. Since messages of different parts may cross, each role's
+  events are checked against a run of its own, which must agree with all that anyone has sent.
+- That a monitor goes through gates as this page says, and expects just what the description has
+  next, so that no part holds up another. Also which roles have gates, and that sizes add up.
 - That a good description isn't turned away. A well-formed one is accepted if each chooser begins
   every branch by telling all the other roles which it is, and examples show the other merges.
   Nothing proves that a rejection was needed.
@@ -161,7 +232,8 @@ Only tested, on examples and on random descriptions with up to seven roles:
 - An unseen choice's `place` and branch indexes.
 - That a state is all sends or all receives, the order of `roles()`, and all printed text.
 
-The tests also check the proved promises a second way, against a reading of descriptions and a
-network of real monitors that share no code with the claims. That tries every order of events, with
-up to two messages in each queue. The time that `project` takes is only measured, by the scripts in
-test/.
+The tests check all of those promises, proved or not, against a reading of descriptions and a
+network of real monitors that share no code with the claims. For surprises, deadlocks and unread
+messages, that tries every order of events, with up to two messages in each queue. With a
+side-by-side step, it does so for descriptions of up to four roles and 16 steps. The time that
+`project` takes is only measured, by the scripts in test/.
