@@ -218,10 +218,10 @@ that peer. Your transport and your participants aren't covered, and nor is a sen
 full queue.
 
 Only tested, on examples and on random descriptions with up to seven roles:
-- For a description with a side-by-side step, everything in the first two lists above: that every
-  run is accepted, that nobody is surprised or stuck, that no message is left unread, that nobody
-  strays, and that a rejection is true. Since messages of different parts may cross, each role's
-  events are checked against a run of its own, which must agree with all that anyone has sent.
+- For a description with a side-by-side step, that every run is accepted, that nobody is surprised
+  or stuck, that no message is left unread, that nobody strays, and that a rejection is true. Since
+  messages of different parts may cross, each role's events are checked against a run of its own,
+  which must agree with all that anyone has sent.
 - That a monitor goes through gates as this page says, and expects just what the description has
   next, so that no part holds up another. Also which roles have gates, and that sizes add up.
 - That a good description isn't turned away. A well-formed one is accepted if each chooser begins
@@ -232,7 +232,7 @@ Only tested, on examples and on random descriptions with up to seven roles:
 - An unseen choice's `place` and branch indexes.
 - That a state is all sends or all receives, the order of `roles()`, and all printed text.
 
-The tests check all of those promises, proved or not, against a reading of descriptions and a
+The tests check runs, participants and rejections against a reading of descriptions and a
 network of real monitors that share no code with the claims. For surprises, deadlocks and unread
 messages, that tries every order of events, with up to two messages in each queue. With a
 side-by-side step, it does so for descriptions of up to four roles and 16 steps. The time that
