@@ -1,10 +1,9 @@
 # Notes
 
 ## Open questions about the spec
-- **May a role go past a side-by-side step if a choice can send one of its parts into an endless
-  loop?** A role doesn't wait for the others' shares, but no run has the later steps once that
-  branch is taken. We keep to the runs: a role that has later steps must be told of that choice, as
-  it must without the step, and in that branch it stops after its own shares.
+- **May one participant play two roles in a cast?** We say no, even if the two never exchange a
+  message. A name has one machine, and one queue to each peer, so sharing it could mix up messages.
+  The cast fails, and names both roles. Such a participant needs a name for each role.
 
 ## Rules that must always hold
 1. If everyone follows their machine, nobody is left waiting for a message that will never come.
@@ -23,6 +22,11 @@
 9. A machine says exactly what its monitor accepts. Its size adds up over the parts, and a role
    that's never in two parts at once has an ordinary one.
 10. A description with no side-by-side step doesn't pay for that step, in answers, time or proofs.
+11. A cast changes the roles' names, everywhere, and nothing else. No two roles ever share a name,
+    so the rules above hold of a cast protocol too.
+12. Casting leaves the first protocol, and any monitors made from it, as they were.
+13. A cast's time grows only in step with the size of the machines. A program that never casts
+    doesn't pay for casting, in answers, time or proofs.
 
 ## Other rules
 - The choice that's blamed is the one at which the two runs part, even if it's a choice inside that
@@ -32,6 +36,8 @@
 - A role that's in several parts must know which side-by-side step has begun, even if two branches
   have steps that are written alike. A role that's in just one part needn't know when the step
   begins or ends.
+- In a branch that sends a part into an endless loop, a role stops after its own shares, and never
+  takes its later steps.
 - Only one of a description's problems is reported. Malformed steps come first, and then each role's
   unseen choices, in the order in which the roles are first mentioned. A race between a role's peers
   comes after that role's other doubts.
@@ -43,3 +49,7 @@
 - A machine may have several states that behave alike, since it isn't minimized.
 - A role may be left waiting for as long as others choose to go round a loop, if it's needed
   whenever they leave it. That doesn't count as being stuck.
+- Only one of a cast's problems is reported. Unknown roles come first, and the one that's named is
+  the table's first. Of roles that would share a name, it's the first two that clash, in the order
+  of `roles()`.
+- A table may not list an unknown role, even to give it the name that it has.
