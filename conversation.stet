@@ -72,11 +72,26 @@ Rejection<Role: Shown, Label: Shown> is Shown {
   }
 }
 
-// The description never mentions this role.
+// The protocol has no role of this name.
 pub data UnknownRole<Role> { role: Role }
 
 UnknownRole<Role: Shown> is Shown {
   fn text(self) -> Text { "{@role} has no part in this conversation" }
+}
+
+// Why a cast can't be made.
+pub type Miscast<Role> = unknown_role(UnknownRole<Role>) | shared_name(SharedName<Role>)
+
+// Two roles would go by one name. They're in the protocol's order, under the names that it has.
+pub data SharedName<Role> { first: Role, second: Role, name: Role }
+
+Miscast<Role: Shown> is Shown {
+  fn text(self) -> Text {
+    match self {
+      :unknown_role(unknown) => "{unknown}"
+      :shared_name(clash) => "{clash.first} and {clash.second} can't both go by {clash.name}"
+    }
+  }
 }
 
 // Checks a description, and derives each role's machine from it.
@@ -183,4 +198,24 @@ pub fn Protocol.monitor(self, role: Role) -> Monitor<Role, Label> fails UnknownR
   claim if fails unknown { unknown.role == role }
 
   machine.start_monitor(@machine(role))
+}
+
+// Returns a new protocol, in which each role in the table goes by its new name and the others keep
+// theirs. The entries all apply at once, so two roles may change places.
+pub fn Protocol.cast(self, names: Map<Role, Role>) -> Protocol<Role, Label> fails Miscast<Role> {
+  for role, _ in names {
+    if not @roles_in_order.has(role) { fail :unknown_role(UnknownRole { role }) }
+  }
+
+  var roles = Set<Role>()
+  for role in @roles_in_order {
+    name = machine.new_name(names, role)
+    if roles.position(name) is some(earlier) {
+      fail :shared_name(SharedName { first: @roles_in_order.key_at(earlier), second: role, name })
+    }
+
+    roles.put(name)
+  }
+
+  Protocol { roles_in_order: roles, machines: @machines.map(own => Frozen.of(own.cast(names))) }
 }

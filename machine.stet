@@ -82,6 +82,32 @@ internal fn from_states<Role: Name, Label: Name>(
   Machine { role, states, gates }
 }
 
+// A role that the table leaves out keeps its name.
+internal fn new_name<Role: Name>(names: Map<Role, Role>, role: Role) -> Role {
+  names.get(role) else role
+}
+
+// Returns the same machine, with its role and its peers under their new names.
+internal fn Machine.cast(self, names: Map<Role, Role>) -> Machine<Role, Label> {
+  states = @states.map(state => cast_state(state, names))
+  Machine { role: new_name(names, @role), states, gates: @gates }
+}
+
+fn cast_state<Role: Name, Label: Name>(
+  state: State<Role, Label>,
+  names: Map<Role, Role>,
+) -> State<Role, Label> {
+  var renamed: State<Role, Label> = Map()
+  for event, next in state {
+    match event {
+      :send(peer, label) => renamed[:send(new_name(names, peer), label)] = next
+      :receive(peer, label) => renamed[:receive(new_name(names, peer), label)] = next
+    }
+  }
+
+  renamed
+}
+
 pub Gate is Shown {
   fn text(self) -> Text {
     match self {
