@@ -1,4 +1,4 @@
-// Projects descriptions with very many parts, and prints the times.
+// Projects and casts descriptions with very many parts, and prints the times.
 import conversation { Branch, Event, Protocol, Step }
 import tasks
 
@@ -123,10 +123,34 @@ fn accepted(steps: Steps, role: Text, states: Size) -> Protocol<Text, Text> {
   protocol
 }
 
+// Casts each vN as nodeN.
+fn cast_voters(count: Size) {
+  voters: List<Text> = List.filled_by(count, n => "v{n + 1}")
+  nodes: List<Text> = List.filled_by(count, n => "node{n + 1}")
+  players = Map.of_pairs(List.filled_by(count, n => (voters[n], nodes[n])))
+
+  began = Clock.monotonic()
+  protocol = conversation.project(voting(voters))
+  projected = Clock.monotonic()
+  cast = protocol.cast(players)
+  (projecting, casting) = (projected - began, Clock.monotonic() - projected)
+  Console.print("projected in {projecting}, and cast in {casting}")
+  if casting > projecting / 10 { panic("casting should take a small fraction of the time") }
+
+  if cast.machine("chair").states.size != 4 * count + 2 { panic("the chair's states have changed") }
+  prepares: List<Event<Text, Text>> = nodes.map(node => :send(node, "prepare"))
+  if cast.monitor("chair").expected() != prepares { panic("the chair should ask just the nodes") }
+  take_a_round(cast, nodes)
+}
+
 fn main() {
   voters = names("voter", 1_000)
   timed("1,000 voters", () => {
     take_a_round(accepted(voting(voters), "chair", states: 4_002), voters) catch e { panic("{e}") }
+  })
+
+  timed("a cast of 1,000 voters", () => {
+    cast_voters(1_000) catch e { panic("{e}") }
   })
 
   timed("1,000 nested steps", () => {
