@@ -4,6 +4,7 @@ pub module
 
 part proofs/conversation
 
+import ./casting { goes_by }
 import ./conflict
 import ./description
 import ./flow { Flow, start }
@@ -41,6 +42,7 @@ pub type Protocol<Role: Name, Label: Name> {
   machines: List<Frozen<Machine<Role, Label>>>,
 } where roles_in_order.size == machines.size
   claim every position, each in @machines { each.role == @roles_in_order.key_at(position) }
+  claim every own in @machines { own.is_among(@roles_in_order) }
 
 // The machine that's for this role, if there is one.
 pub spec fn Protocol.machine_of(self, role: Role) -> Machine<Role, Label>? {
@@ -203,19 +205,51 @@ pub fn Protocol.monitor(self, role: Role) -> Monitor<Role, Label> fails UnknownR
 // Returns a new protocol, in which each role in the table goes by its new name and the others keep
 // theirs. The entries all apply at once, so two roles may change places.
 pub fn Protocol.cast(self, names: Map<Role, Role>) -> Protocol<Role, Label> fails Miscast<Role> {
+  claim never panics
+  claim terminates
+
+  // It fails just for an unknown role or a shared name, and what it says of them is true.
+  spec are_known = every role, _ in names { @roles_in_order.has(role) }
+  claim succeeds == (are_known and casting.keeps_apart(names, @roles_in_order))
+  claim if fails :unknown_role(unknown) {
+    names.has(unknown.role) and not @roles_in_order.has(unknown.role)
+  }
+
+  claim if fails :shared_name(SharedName { first, second, name }) {
+    first != second and every role in [first, second] {
+      @roles_in_order.has(role) and goes_by(names, role) == name
+    }
+  }
+
+  // The names change, and nothing else does.
+  claim if succeeds { result.roles() == @roles().map(role => goes_by(names, role)) }
+  claim if succeeds { casting.has_cast_machines(result, self, names) }
+
   for role, _ in names {
+    invariant every listed, _ in names { _rest.has(listed) or @roles_in_order.has(listed) }
+
     if not @roles_in_order.has(role) { fail :unknown_role(UnknownRole { role }) }
   }
 
   var roles = Set<Role>()
-  for role in @roles_in_order {
-    name = machine.new_name(names, role)
+  for at, own in @machines {
+    invariant roles.size == at
+      and every i in 0..at { roles.key_at(i) == goes_by(names, @roles_in_order.key_at(i)) }
+
+    name = machine.new_name(names, own.role)
     if roles.position(name) is some(earlier) {
-      fail :shared_name(SharedName { first: @roles_in_order.key_at(earlier), second: role, name })
+      fail :shared_name(SharedName { first: @machines[earlier].role, second: own.role, name })
     }
 
     roles.put(name)
   }
 
-  Protocol { roles_in_order: roles, machines: @machines.map(own => Frozen.of(own.cast(names))) }
+  old_roles: ProofOnly<Set<Role>> = proof_only(@roles_in_order)
+  machines = @machines.map(own => Frozen.of(own.cast(names, old_roles)))
+  prove every role in @roles_in_order { roles.has(goes_by(names, role)) }
+  prove every at, own in machines { own.is_among(roles) } by {
+    casting.peers_are_cast(own.value, @machines[at].value, names, @roles_in_order, roles)
+  }
+
+  Protocol { roles_in_order: roles, machines }
 }

@@ -54,6 +54,7 @@ pub type Lanes<Role: Name, Label: Name> {
   earlier: List<List<NodeId>>,
 }
   claim every actor in wings..@roles.size { @actors.has(actor) }
+  claim every message in @messages { @roles.has(message.from) and @roles.has(message.to) }
   claim start < @without_cues.nodes.size and is_graph(@earlier, @without_cues.nodes.size)
   claim every edge in @without_cues.edges { is_numbered(edge.message, @roles.size, @messages.size) }
 

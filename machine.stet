@@ -1,4 +1,5 @@
 // One role's part in a conversation, as a state machine, and a monitor that follows it.
+import ./casting
 import ./description { Name }
 
 // Something that a role does. It names the peer and the label.
@@ -82,27 +83,67 @@ internal fn from_states<Role: Name, Label: Name>(
   Machine { role, states, gates }
 }
 
+// Every peer is one of these roles.
+pub spec fn Machine.is_among(self, roles: Set<Role>) -> Bool {
+  every state in @states { has_peers_among(state, roles) }
+}
+
+pub spec fn has_peers_among<Role: Name, Label: Name>(
+  state: State<Role, Label>,
+  roles: Set<Role>,
+) -> Bool {
+  every event, _ in state { roles.has(peer_of(event)) }
+}
+
+pub spec fn peer_of<Role: Name, Label: Name>(event: Event<Role, Label>) -> Role {
+  match event {
+    :send(peer, _) | :receive(peer, _) => peer
+  }
+}
+
 // A role that the table leaves out keeps its name.
 internal fn new_name<Role: Name>(names: Map<Role, Role>, role: Role) -> Role {
   names.get(role) else role
 }
 
 // Returns the same machine, with its role and its peers under their new names.
-internal fn Machine.cast(self, names: Map<Role, Role>) -> Machine<Role, Label> {
-  states = @states.map(state => cast_state(state, names))
+internal fn Machine.cast(
+  self,
+  names: Map<Role, Role>,
+  roles: ProofOnly<Set<Role>>,
+) -> Machine<Role, Label> {
+  proved require @is_among(roles) and casting.keeps_apart(names, roles)
+  claim never panics
+  claim terminates
+  claim casting.is_cast_machine(result, self, names)
+
+  states = @states.map(state => cast_state(state, names, roles))
   Machine { role: new_name(names, @role), states, gates: @gates }
 }
 
 fn cast_state<Role: Name, Label: Name>(
   state: State<Role, Label>,
   names: Map<Role, Role>,
+  roles: ProofOnly<Set<Role>>,
 ) -> State<Role, Label> {
+  proved require has_peers_among(state, roles) and casting.keeps_apart(names, roles)
+  claim never panics
+  claim casting.is_cast_state(result, state, names)
+
   var renamed: State<Role, Label> = Map()
-  for event, next in state {
-    match event {
-      :send(peer, label) => renamed[:send(new_name(names, peer), label)] = next
-      :receive(peer, label) => renamed[:receive(new_name(names, peer), label)] = next
+  for at in 0..state.size {
+    invariant renamed.size == at and every i in 0..at {
+      renamed.key_at(i) == casting.cast_event(names, state.key_at(i))
+        and renamed.value_at(i) == state.value_at(i)
     }
+
+    event: Event<Role, Label> = match state.key_at(at) {
+      :send(peer, label) => :send(new_name(names, peer), label)
+      :receive(peer, label) => :receive(new_name(names, peer), label)
+    }
+
+    prove not renamed.has(event)
+    renamed.put(event, state.value_at(at))
   }
 
   renamed

@@ -22,6 +22,7 @@ internal fn machine_for<Role: Name, Label: Name>(
   claim terminates
   claim if fails unseen { unseen.role == role and unseen.is_true_in(flow) }
   claim if succeeds { result.role == role and result.gates.is_empty() }
+  claim if succeeds { result.is_among(roles) }
   claim if succeeds and flow.forks.is_empty() { follows_every_run(flow, role, result.states) }
   claim if succeeds {
     every state in result.states {

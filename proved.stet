@@ -26,6 +26,17 @@ pub fn project_texts(steps: [Step<Text, Text>]) -> Protocol<Text, Text> {
   conversation.project(steps)
 }
 
+// This has `cast` proved for types that nothing is known about too.
+pub fn cast_any<Role: Name, Label: Name>(
+  steps: [Step<Role, Label>],
+  names: Map<Role, Role>,
+) -> Protocol<Role, Label> {
+  claim never panics except ["deep recursion"]
+  claim terminates
+
+  conversation.project(steps).cast(names)
+}
+
 // Takes a new monitor through a role's events. The claims on `project` are about `accepts`, and
 // this shows that it's what a real monitor does, if there are no gates.
 pub fn replay<Role: Name, Label: Name>(

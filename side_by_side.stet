@@ -14,7 +14,7 @@ internal fn machine_for<Role: Name, Label: Name>(
   proved require lanes.roles.has(role)
   claim never panics
   claim terminates
-  claim if succeeds { result.role == role }
+  claim if succeeds { result.role == role and result.is_among(lanes.roles) }
 
   actor = lane.position_in(lanes.roles, role)
   own = lanes.of(actor)
@@ -26,6 +26,7 @@ internal fn machine_for<Role: Name, Label: Name>(
   var states = List<State<Role, Label>>(), gates = Map<StateId, Gate>()
   for id, state in with_cues.states {
     invariant states.size == id
+    invariant every done in states { machine.has_peers_among(done, lanes.roles) }
     invariant every done in states {
       every _, next in done { next < with_cues.states.size }
     }
@@ -60,12 +61,15 @@ fn events_of<Role: Name, Label: Name>(
   state: State<Actor, Token>,
 ) -> State<Role, Label> {
   proved require every numbered, _ in state { lanes.knows(lane.token_of(numbered)) }
+  claim machine.has_peers_among(result, lanes.roles)
   claim every _, next in result {
     any _, target in state { target == next }
   }
 
   var events: State<Role, Label> = Map()
   for numbered, next in state {
+    invariant machine.has_peers_among(events, lanes.roles)
+
     token = lane.token_of(numbered)
 
     if lanes.message(token) is some(message) and view.event_of(role, message) is some(event) {
