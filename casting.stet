@@ -3,7 +3,11 @@ part proofs/casting
 
 import ./conversation { Protocol }
 import ./description { Name }
-import ./machine { Event, Machine, State }
+import ./machine { Event, Machine, State, state_after }
+import ./network {
+  Execution, Move, first_unread, history, is_all_read, is_execution, is_finished, may_make,
+  read_from, sent_to,
+}
 
 pub spec fn goes_by<Role: Name>(names: Map<Role, Role>, role: Role) -> Role {
   if names.has(role) { names[role] } else { role }
@@ -60,4 +64,15 @@ pub spec fn has_cast_machines<Role: Name, Label: Name>(
       cast.machine_of(goes_by(names, role)) is some(after) and is_cast_machine(after, before, names)
     }
   }
+}
+
+// If the original's participants are never surprised, deadlocked or left behind, nor are the
+// cast's.
+pub spec fn is_as_safe<Role: Name, Label: Name>(
+  cast: Protocol<Role, Label>,
+  original: Protocol<Role, Label>,
+) -> Bool {
+  (network.has_no_surprises(cast) or not network.has_no_surprises(original))
+    and (network.never_deadlocks(cast) or not network.never_deadlocks(original))
+    and (network.never_sticks(cast) or not network.never_sticks(original))
 }

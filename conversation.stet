@@ -225,6 +225,9 @@ pub fn Protocol.cast(self, names: Map<Role, Role>) -> Protocol<Role, Label> fail
   claim if succeeds { result.roles() == @roles().map(role => goes_by(names, role)) }
   claim if succeeds { casting.has_cast_machines(result, self, names) }
 
+  // It can't cause a surprise or a deadlock, or leave anyone behind.
+  claim if succeeds { casting.is_as_safe(result, self) }
+
   for role, _ in names {
     invariant every listed, _ in names { _rest.has(listed) or @roles_in_order.has(listed) }
 
@@ -251,5 +254,7 @@ pub fn Protocol.cast(self, names: Map<Role, Role>) -> Protocol<Role, Label> fail
     casting.peers_are_cast(own.value, @machines[at].value, names, @roles_in_order, roles)
   }
 
-  Protocol { roles_in_order: roles, machines }
+  protocol = Protocol { roles_in_order: roles, machines }
+  proof casting.cast_is_as_safe(protocol, self, names, @roles_in_order)
+  protocol
 }

@@ -26,13 +26,18 @@ pub fn project_texts(steps: [Step<Text, Text>]) -> Protocol<Text, Text> {
   conversation.project(steps)
 }
 
-// This has `cast` proved for types that nothing is known about too.
+// What `project` promises its participants survives a cast, at any types.
 pub fn cast_any<Role: Name, Label: Name>(
   steps: [Step<Role, Label>],
   names: Map<Role, Role>,
 ) -> Protocol<Role, Label> {
   claim never panics except ["deep recursion"]
   claim terminates
+  claim if succeeds and runs.is_sequential(steps) {
+    network.has_no_surprises(result)
+      and network.never_deadlocks(result)
+      and network.never_sticks(result)
+  }
 
   conversation.project(steps).cast(names)
 }
