@@ -155,12 +155,43 @@ different shares all have to be made.
 |-|-|
 | `protocol.roles()` | Lists the roles. |
 | `protocol.machine(role)` | Returns a role's machine. Its `states` each map an event to the next state, starting from state 0. Its `gates` are described above. |
-| `protocol.monitor(role)` | Returns a new monitor, for one role in one run. Like `machine`, it fails with `UnknownRole` if the description never mentions the role. |
+| `protocol.monitor(role)` | Returns a new monitor, for one role in one run. Like `machine`, it fails with `UnknownRole` if `roles()` doesn't list the role. |
+| `protocol.cast(names)` | Returns a new protocol whose roles go by other names, as described below. |
 | `monitor.send(to, label)`, `monitor.receive(from, label)`, `monitor.step(event)` | Accepts an event, or fails with `Unexpected { role, event, expected }` and stays as it was. |
 | `monitor.expected()` | Lists the events that it would accept: all `:send(to, label)`, or all `:receive(from, label)`. In a side-by-side step, it lists those of every unfinished share. |
 | `monitor.waiting_for()` | Lists the peers to read from, which are the senders of the expected receives. |
 | `monitor.is_finished()` | Says whether the role has nothing more to do, in any share or after them. |
 | `monitor.state`, `monitor.shares` | The machine's current state. While that's a split, `shares` has the state of each share, and otherwise it's empty. |
+
+## Casting it for one run
+
+Project a description once, and cast it with each run's participants. `cast` takes a Map from roles
+to the names of those who play them, which are of the same type, and returns a new protocol:
+
+```stet
+protocol = conversation.project(shipping())
+order = protocol.cast(Map.of_pairs([("shop", "books"), ("x", "rail")]))
+Console.print(order.roles().join(", "))
+Console.print("{order.machine("rail")}")
+```
+
+```text
+books, rail, y, buyer
+0: receive ask from books -> 1
+1: send price to books -> 2
+2: finished
+```
+
+Each role in the table goes by its new name everywhere, and the others keep theirs. The entries all
+apply at once, so two roles may change places. Labels, the order of roles and of events, the numbers
+of states, and gates are as they were. The first protocol and its monitors don't change, and the new
+one can be cast again, by its new names.
+
+A cast that can't be made fails with a `Miscast`, which can be printed, and has two cases:
+
+- `:unknown_role(u)` gives a `role` that the table lists and the protocol doesn't have.
+- `:shared_name(s)` gives the `first` and `second` of two roles that would go by one `name`. One of
+  them may be a role that the table leaves out. Someone who plays two roles needs a name for each.
 
 ## Time and size
 
@@ -171,6 +202,9 @@ seconds.
 
 A machine's size adds up over the parts. A chair that asks 1,000 voters side by side, in rounds, has
 4,002 states. Projecting that and taking the chair through a round takes about 1 s.
+
+A cast copies each machine once, so its time grows in step with their size. Casting those 1,000
+voters takes about 3 ms.
 
 A machine can be exponentially large, and nothing limits that, so don't project descriptions from
 people you don't trust. It happens when a role's last n messages all bear on where the conversation
@@ -211,11 +245,23 @@ Proved of the calls, **with or without that step**:
   `is_finished` agree with those states.
 - An event of one share leaves every other share where it was, unless that's waiting at a gate.
 
-The proofs stop at two definitions, which are short enough to read. runs.stet says which runs a
-description allows. network.stet says what following a machine means: each pair has a queue that's
-reliable, in order and never full, and a role reads the head of a queue only if it's waiting for
-that peer. Your transport and your participants aren't covered, and nor is a sender that blocks on a
-full queue.
+Proved of `cast`, for any protocol, including one that has been cast already:
+- It ends, and can't panic. It fails just if the table lists an unknown role or two roles would
+  share a name, and the roles and the name that its failure gives really are such.
+- The new protocol's roles are the first one's, in order, under their new names. Each has the same
+  machine but for those names: the same states and gates, and the same events in the same order,
+  with the same labels and next states.
+- If the description has no side-by-side step, participants who follow the new machines still never
+  read an unexpected message, deadlock or get left behind.
+
+The compiler ensures that a cast leaves the first protocol and its monitors alone, since it only
+reads that protocol.
+
+The proofs stop at three definitions, which are short enough to read. runs.stet says which runs a
+description allows, and casting.stet what it is for only the names to change. network.stet says what
+following a machine means: each pair has a queue that's reliable, in order and never full, and a
+role reads the head of a queue only if it's waiting for that peer. Your transport and your
+participants aren't covered, and nor is a sender that blocks on a full queue.
 
 Only tested, on examples and on random descriptions with up to seven roles:
 - For a description with a side-by-side step, that every run is accepted, that nobody is surprised
@@ -229,6 +275,9 @@ Only tested, on examples and on random descriptions with up to seven roles:
   Nothing proves that a rejection was needed.
 - Which descriptions are `:malformed`, with the flaw and its place, and which problem is
   reported when there are several.
+- That a cast gives the machines and monitors that projecting the description with the new names
+  would, so that it accepts and keeps to that description's runs. Also which of a cast's problems is
+  reported when there are several.
 - An unseen choice's `place` and branch indexes.
 - That a state is all sends or all receives, the order of `roles()`, and all printed text.
 
@@ -236,4 +285,4 @@ The tests check runs, participants and rejections against a reading of descripti
 network of real monitors that share no code with the claims. For surprises, deadlocks and unread
 messages, that tries every order of events, with up to two messages in each queue. With a
 side-by-side step, it does so for descriptions of up to four roles and 16 steps. The time that
-`project` takes is only measured, by the scripts in test/.
+`project` and `cast` take is only measured, by the scripts in test/.
