@@ -26,7 +26,6 @@ internal fn machine_for<Role: Name, Label: Name>(
   var states = List<State<Role, Label>>(), gates = Map<StateId, Gate>()
   for id, state in with_cues.states {
     invariant states.size == id
-    invariant every done in states { machine.has_peers_among(done, lanes.roles) }
     invariant every done in states {
       every _, next in done { next < with_cues.states.size }
     }
@@ -68,8 +67,6 @@ fn events_of<Role: Name, Label: Name>(
 
   var events: State<Role, Label> = Map()
   for numbered, next in state {
-    invariant machine.has_peers_among(events, lanes.roles)
-
     token = lane.token_of(numbered)
 
     if lanes.message(token) is some(message) and view.event_of(role, message) is some(event) {

@@ -12,11 +12,6 @@ internal proof fn peers_are_cast<Role: Name, Label: Name>(
   require is_cast_machine(cast, original, names), original.is_among(roles)
   require every role in roles { new_roles.has(goes_by(names, role)) }
   claim cast.is_among(new_roles)
-
-  prove every id, state in cast.states { machine.has_peers_among(state, new_roles) } by {
-    prove is_cast_state(state, original.states[id], names)
-    prove machine.has_peers_among(original.states[id], roles)
-  }
 }
 
 internal proof fn cast_is_as_safe<Role: Name, Label: Name>(
@@ -31,7 +26,6 @@ internal proof fn cast_is_as_safe<Role: Name, Label: Name>(
   renaming = Renaming { swaps: swaps_for(names, roles.keys()), is_undone: false }
   prove every role in roles { renaming.of(role) == goes_by(names, role) } by {
     swaps_give_names(names, roles, roles.keys(), role)
-    unfold renaming.of(role)
   }
 
   prove every own: History<Role, Label> { mirrors_history(renaming, original, cast, own) } by {
@@ -157,8 +151,6 @@ proof fn roles_come_back<Role: Name>(renaming: Renaming<Role>) {
   claim every role: Role { renaming.inverse().of(renaming.of(role)) == role } by {
     swaps_are_undone(renaming.swaps, role, renaming.of(role))
     swaps_are_undone(renaming.swaps, renaming.of(role), role)
-    unfold renaming.of(role)
-    unfold renaming.inverse().of(renaming.of(role))
   }
 }
 
@@ -212,10 +204,7 @@ proof fn accepts_alike<Role: Name, Label: Name>(
   events: [Event<Role, Label>],
 ) {
   require mirrors(renaming, from, to)
-  claim to.accepts(renaming.of(role), renaming.events(events)) == from.accepts(role, events) by {
-    prove mirrors_history(renaming, from, to, History { role, events })
-    unfold mirrors_history(renaming, from, to, History { role, events })
-  }
+  claim to.accepts(renaming.of(role), renaming.events(events)) == from.accepts(role, events)
 }
 
 proof fn cast_mirrors<Role: Name, Label: Name>(
@@ -228,9 +217,7 @@ proof fn cast_mirrors<Role: Name, Label: Name>(
 ) {
   require is_cast_among(cast, original, names, roles)
   require every role in roles { renaming.of(role) == goes_by(names, role) }
-  claim mirrors_history(renaming, original, cast, own) by {
-    unfold mirrors_history(renaming, original, cast, own)
-  }
+  claim mirrors_history(renaming, original, cast, own)
 
   roles_come_back(renaming)
   before = original.machine_of(own.role) else {
@@ -276,9 +263,6 @@ proof fn same_transition<Role: Name, Label: Name>(
   claim cast.get(renaming.event(event)) == original.get(event)
 
   roles_come_back(renaming)
-  prove every i in 0..original.size { cast.key_at(i) == renaming.event(original.key_at(i)) }
-  if original.position(event) is some(at) { prove cast.key_at(at) == renaming.event(event) }
-  if cast.position(renaming.event(event)) is some(at) { prove original.key_at(at) == event }
 }
 
 proof fn inverse_mirrors<Role: Name, Label: Name>(
@@ -294,7 +278,6 @@ proof fn inverse_mirrors<Role: Name, Label: Name>(
     roles_come_back(back)
     events_come_back(back, own.events)
     accepts_alike(renaming, from, to, back.of(own.role), back.events(own.events))
-    unfold mirrors_history(back, to, from, own)
   }
 }
 
@@ -361,7 +344,6 @@ proof fn move_is_mirrored<Role: Name, Label: Name>(
       may_make(to, renaming.moves(past), renaming.move(move))
     }
   } by {
-    accepts_alike(renaming, from, to, move.role, own + [awaited.event])
     prove to.accepts(renaming.of(move.role), renaming.events(own) + [renaming.move(awaited).event])
   }
 }
@@ -393,7 +375,6 @@ proof fn mirror_is_finished<Role: Name, Label: Name>(
   own = history(role, moves)
   same_history(renaming, role, moves)
   prove every event: Event<Role, Label> { not from.accepts(role, own + [event]) } by {
-    prove not to.accepts(renaming.of(role), renaming.events(own) + [renaming.event(event)])
     accepts_alike(renaming, from, to, role, own + [event])
   }
 }
@@ -422,8 +403,6 @@ proof fn prefix_is_mirrored<Role: Name, Label: Name>(
 
   if past.size < future.size {
     prefix_is_mirrored(renaming, past, future[..future.size - 1])
-  } else {
-    prove identical(past, future)
   }
 }
 
@@ -441,9 +420,7 @@ proof fn mirror_has_no_surprises<Role: Name, Label: Name>(
       if is_execution(from, past.moves) { from.accepts(role, history(role, past.moves)) }
     }
   } by {
-    image = Execution { moves: renaming.moves(past.moves) }
     execution_is_mirrored(renaming, from, to, past.moves)
-    prove to.accepts(renaming.of(role), history(renaming.of(role), image.moves))
     same_history(renaming, role, past.moves)
     accepts_alike(renaming, from, to, role, history(role, past.moves))
   }
@@ -475,7 +452,6 @@ proof fn mirror_never_deadlocks<Role: Name, Label: Name>(
       }
     }
 
-    prove is_finished(to, image.moves, renaming.of(role)) and is_all_read(image.moves)
     mirror_is_finished(renaming, from, to, past.moves, role)
     mirror_is_all_read(renaming, past.moves)
   }
@@ -495,9 +471,7 @@ proof fn mirror_never_sticks<Role: Name, Label: Name>(
       if is_execution(from, past.moves) { network.can_go_on(from, past.moves, role) }
     }
   } by {
-    image = Execution { moves: renaming.moves(past.moves) }
     execution_is_mirrored(renaming, from, to, past.moves)
-    prove network.can_go_on(to, image.moves, renaming.of(role))
     mirror_goes_on(renaming, from, to, past.moves, role)
   }
 }
@@ -517,6 +491,8 @@ proof fn mirror_goes_on<Role: Name, Label: Name>(
   image = renaming.moves(past)
   name = renaming.of(role)
   inverse_mirrors(renaming, from, to)
+
+  // The image's way to go on, renamed back, begins with this past.
   moves_come_back(renaming, past)
   same_history(renaming, role, past)
   if is_finished(to, image, name) { mirror_is_finished(renaming, from, to, past, role) }
@@ -534,6 +510,5 @@ proof fn mirror_goes_on<Role: Name, Label: Name>(
     execution_is_mirrored(back, to, from, future.moves)
     mirror_is_all_read(renaming, way.moves)
     same_history(renaming, role, way.moves)
-    prove network.continues(from, past, way.moves)
   }
 }
