@@ -143,7 +143,8 @@ A role that's never in two parts at once has an ordinary machine. Any other mach
 
 The package carries no messages. It needs those from each role to each other to arrive reliably and
 in order. **Keep a queue for each sender, and read only from the peers in `waiting_for()`.** Another
-peer's message may arrive early, and has to stay queued until then.
+peer's message may arrive early, and has to stay queued until then. If it lists several peers, read
+from whichever has a message. Don't block on one of them, since it may never send.
 
 **In a side-by-side step, keep every share going.** A monitor may then expect sends and receives
 together. Don't block on one peer, or wait to read while you have something to send, since the other
@@ -218,7 +219,11 @@ for roles and labels, 80,000 levels fit and 150,000 don't. Larger types leave ro
 ## What's proved, and what's tested
 
 The proofs cover any types of role and label, and any number of roles, messages and moves. They
-assume that memory and time don't run out.
+assume that memory and time don't run out. They don't cover your transport or your participants, and
+what they say of participants who follow their machines assumes this:
+- Messages from each role to each other arrive reliably and in order, and a send never blocks on a
+  full queue.
+- A role reads only from the peers that it's waiting for, and from whichever of them has a message.
 
 Proved of every description that `project` accepts, **if it has no side-by-side step**:
 - Each role's monitor accepts its part of every run that the description allows.
@@ -229,25 +234,25 @@ Proved of every description that `project` accepts, **if it has no side-by-side 
   promised, since a chooser may go round a loop forever.
 - Whatever they do is part of one run that the description allows.
 
-Proved of the calls, for those same descriptions:
-- In an `:unseen_choice`, the description allows both runs, and they look the same to the role. Each
-  `next` really can follow its run, or the role really has nothing more to do, and the two differ.
-  The runs part where the chooser sends one opening or the other.
+Proved of the calls, **if the description has no side-by-side step**:
+- An `:unseen_choice` gives two runs that the description allows, and that look the same to the
+  role. They part where the chooser sends one opening or the other. After each run, the role really
+  may have to do that run's `next`, or really has finished if there's none, and the two differ.
 - No machine has a gate. A new monitor is at its machine's start, and takes the transition for each
   event that it accepts.
 
 Proved of the calls, **with or without that step**:
 - `project` ends with a protocol or a rejection. Its only panic is overflowing the stack.
-- `protocol.machine` and `protocol.monitor` give the role's own machine. They fail just for a role
-  that `protocol.roles()` doesn't list.
+- `protocol.machine` and `protocol.monitor` give the role's own machine. They fail exactly when
+  `protocol.roles()` doesn't list the role.
 - A monitor accepts exactly the events that its state and its shares' states list. If it refuses
-  one, it stays as it was and names those events. Neither can panic. `expected`, `waiting_for` and
-  `is_finished` agree with those states.
-- An event of one share leaves every other share where it was, unless that's waiting at a gate.
+  one, it stays as it was and says what it expected. No event can make it panic. `expected`,
+  `waiting_for` and `is_finished` agree with those states.
+- An event doesn't move a share that wasn't expecting it, unless that share was waiting at a gate.
 
 Proved of `cast`, for any protocol, including one that has been cast already:
-- It ends, and can't panic. It fails just if the table lists an unknown role or two roles would
-  share a name, and the roles and the name that its failure gives really are such.
+- It ends, and can't panic. It fails exactly when the table lists an unknown role or two roles would
+  share a name. The failure gives such a role, or two such roles and that name.
 - The new protocol's roles are the first one's, in order, under their new names. Each has the same
   machine but for those names: the same states and gates, and the same events in the same order,
   with the same labels and next states.
@@ -257,29 +262,29 @@ Proved of `cast`, for any protocol, including one that has been cast already:
 The compiler ensures that a cast leaves the first protocol and its monitors alone, since it only
 reads that protocol.
 
-The proofs stop at three definitions, which are short enough to read. runs.stet says which runs a
-description allows, and casting.stet what it is for only the names to change. network.stet says what
-following a machine means: each pair has a queue that's reliable, in order and never full, and a
-role reads the head of a queue only if it's waiting for that peer. Your transport and your
-participants aren't covered, and nor is a sender that blocks on a full queue.
+The proofs rest on definitions that are short enough to read. runs.stet says which runs a
+description allows, network.stet what following a machine means, and casting.stet what it means for
+only the names to change.
 
 Only tested, on examples and on random descriptions with up to seven roles:
 - For a description with a side-by-side step, that every run is accepted, that nobody is surprised
   or stuck, that no message is left unread, that nobody strays, and that a rejection is true. Since
   messages of different parts may cross, each role's events are checked against a run of its own,
   which must agree with all that anyone has sent.
-- That a monitor goes through gates as this page says, and expects just what the description has
-  next, so that no part holds up another. Also which roles have gates, and that sizes add up.
+- That a monitor goes through gates as this page says, without hanging, and expects just what the
+  description has next, so that no part holds up another. Also that no two shares expect the same
+  event, which roles have gates, and that sizes add up.
 - That a good description isn't turned away. A well-formed one is accepted if each chooser begins
   every branch by telling all the other roles which it is, and examples show the other merges.
   Nothing proves that a rejection was needed.
 - Which descriptions are `:malformed`, with the flaw and its place, and which problem is
   reported when there are several.
-- That a cast gives the machines and monitors that projecting the description with the new names
-  would, so that it accepts and keeps to that description's runs. Also which of a cast's problems is
+- That a cast protocol accepts every run of the description under the new names, and no others. The
+  tests compare it with projecting the renamed description. Also which of a cast's problems is
   reported when there are several.
 - An unseen choice's `place` and branch indexes.
-- That a state is all sends or all receives, the order of `roles()`, and all printed text.
+- That `roles()` lists just the description's roles, in the order in which they're first mentioned.
+- That a state is all sends or all receives, and all printed text.
 
 The tests check runs, participants and rejections against a reading of descriptions and a
 network of real monitors that share no code with the claims. For surprises, deadlocks and unread
