@@ -3,6 +3,7 @@
 part proofs/overtaking
 
 import bitset { BitSet }
+import ./agenda { Agenda }
 import ./description { Message, Name }
 import ./flow { Edge, EdgeId, Flow, Fork, NodeId }
 import ./runs { Run }
@@ -34,51 +35,50 @@ internal fn find_rival<Role: Name, Label: Name>(
   rivals.remove(bit_of(roles, flow.edges[awaited].message.from))
   role = flow.edges[awaited].message.to
   first = flow.edges[awaited].target
-  var held_up = Map.of_pairs([(first, BitSet.of([bit_of(roles, role)]))]), pending = Heap<NodeId>()
-  pending.push(first, is_earlier)
-  while pending.pop(is_earlier) is some(node) {
+  var held_up = Map.of_pairs([(first, BitSet.of([bit_of(roles, role)]))]), pending = Agenda(first)
+  while pending.pop() is some(node) {
     invariant held_up.get(first) is some(held) and every who in roles {
       if is_in(roles, held, who) { who == role }
     }
 
     invariant flow.forks.size > 0 or every edge in flow.edges {
-      pending.items().has(edge.source) or is_handled(roles, held_up, role, rivals, edge)
+      pending.has(edge.source) or is_handled(roles, held_up, role, rivals, edge)
     }
 
     // A node is only queued if it's new, or if fewer roles are held up there.
     invariant every id, held in held_up { id < flow.nodes.size and is_below(held, roles.size) }
-    invariant every id in pending.items() { held_up.has(id) }
-    decreases (flow.nodes.size - held_up.size, total_held(held_up, roles.size) + pending.size)
+    invariant every id: NodeId { not pending.has(id) or held_up.has(id) }
+    decreases (flow.nodes.size - held_up.size, total_held(held_up, roles.size) + pending.entries())
 
     if flow.fork_at.get(node) is some(id) {
       fork = flow.forks[id]
 
       // The ends of a fork's parts come off together, and they only need joining once.
-      if node != fork.node and pending.peek() is some(next) and flow.fork_at.get(next) == id {
+      if node != fork.node and pending.next_ahead() is some(next) and flow.fork_at.get(next) == id {
         continue
       }
 
       (targets, waiting) = past_fork(fork, node, held_up, awaited) else continue
       if waiting.has_all(rivals) { continue }
-      spread(edit held_up, edit pending, targets, waiting, proof_only(roles.size))
+      spread(edit held_up, edit pending, node, targets, waiting, proof_only(roles.size))
       proof flow.has_few_nodes(held_up.keys())
       continue
     }
 
     spec reached = held_up.size
-    spec work = total_held(held_up, roles.size) + pending.size
+    spec work = total_held(held_up, roles.size) + pending.entries()
     for at, exit in flow.nodes[node].exits {
       invariant held_up.has(node)
       invariant every id, held in held_up { id < flow.nodes.size and is_below(held, roles.size) }
-      invariant every id in pending.items() { held_up.has(id) }
+      invariant every id: NodeId { not pending.has(id) or held_up.has(id) }
       invariant held_up.size > reached
-        or (held_up.size == reached and total_held(held_up, roles.size) + pending.size <= work)
+        or (held_up.size == reached and total_held(held_up, roles.size) + pending.entries() <= work)
       invariant held_up.get(first) is some(held) and every who in roles {
         if is_in(roles, held, who) { who == role }
       }
 
       invariant flow.forks.size > 0 or every id, edge in flow.edges {
-        pending.items().has(edge.source)
+        pending.has(edge.source)
           or flow.nodes[node].exits[at..].has(id)
           or is_handled(roles, held_up, role, rivals, edge)
       }
@@ -100,16 +100,15 @@ internal fn find_rival<Role: Name, Label: Name>(
 
       spec before = held_up
       if narrow(edit held_up, edge.target, waiting, proof_only(roles.size)) {
-        pending.push(edge.target, is_earlier)
+        pending.add(node, edge.target, held_up)
       }
 
-      prove pending.items().has(node) or is_handled(roles, held_up, role, rivals, edge) by {
+      prove pending.has(node) or is_handled(roles, held_up, role, rivals, edge) by {
         prove are_held(roles, held_up[edge.target], before[node], edge.message)
       }
 
       prove every other in flow.edges {
-        if is_handled(roles, before, role, rivals, other)
-            and not pending.items().has(other.source) {
+        if is_handled(roles, before, role, rivals, other) and not pending.has(other.source) {
           is_handled(roles, held_up, role, rivals, other)
         }
       } by {
@@ -176,30 +175,27 @@ fn past_fork(
 
 fn spread(
   edit held_up: Map<NodeId, BitSet>,
-  edit pending: Heap<NodeId>,
+  edit pending: Agenda,
+  from: NodeId,
   targets: [NodeId],
   waiting: BitSet,
   bits: ProofOnly<Size>,
 ) {
   proved require is_below(waiting, bits) and every _, held in held_up { is_below(held, bits) }
-  proved require every id in pending.items() { held_up.has(id) }
+  proved require every id: NodeId { not pending.has(id) or held_up.has(id) }
 
-  spec work = total_held(old held_up, bits) + (old pending).size
+  spec work = total_held(old held_up, bits) + (old pending).entries()
   claim has_spread(held_up, old held_up, targets)
-  claim every id in pending.items() { held_up.has(id) }
+  claim every id: NodeId { not pending.has(id) or held_up.has(id) }
   claim every _, held in held_up { is_below(held, bits) }
-  claim held_up.size > old held_up.size or total_held(held_up, bits) + pending.size <= work
+  claim held_up.size > old held_up.size or total_held(held_up, bits) + pending.entries() <= work
 
   for target in targets {
     invariant has_spread(held_up, old held_up, targets)
 
-    if narrow(edit held_up, target, waiting, bits) { pending.push(target, is_earlier) }
+    if narrow(edit held_up, target, waiting, bits) { pending.add(from, target, held_up) }
   }
 }
-
-// Nodes are numbered as they're written, so this finishes all of a choice's branches before it goes
-// past their join. In any other order, what follows might be searched again for each branch.
-fn is_earlier(one: NodeId, other: NodeId) -> Bool { one < other }
 
 internal fn bit_of<Role: Name>(roles: Set<Role>, role: Role) -> Size {
   proved require roles.has(role)

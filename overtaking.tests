@@ -1,7 +1,10 @@
 // The search for a rival, across side-by-side steps. In each, c awaits b's message "slow", and the
 // rival is a.
+import random
 import ./description { Branch, Step }
 import ./flow
+import ./tests/parted_samples
+import ./tests/samples
 
 type Steps = List<Step<Text, Text>>
 
@@ -52,4 +55,55 @@ test "a rival has to be held up on every way to the step" {
 
   parts: List<Steps> = [[:message("d", "a", "ack")], [other]]
   expect is_overtaken([:loop("l", [:side_by_side(parts), other, bye, slow, again])])
+}
+
+test "the order of the search doesn't change its verdict" (seed: u64) {
+  var rng = random.new(seed)
+  steps = if each(true, false) {
+    samples.description(edit rng, each(samples.Kind.all))
+  } else {
+    parted_samples.description(edit rng, each(parted_samples.Kind.all))
+  }
+
+  graph = flow.build(steps) catch _ { return }
+  roles = graph.roles()
+  for awaited, edge in graph.edges {
+    rivals = roles.keys().filter(role => not edge.message.involves(role) and rng.chance(0.7))
+    senders = BitSet.of(rivals.map(role => bit_of(roles, role)))
+    expect (find_rival(graph, roles, awaited, senders) is not none)
+      == is_plainly_overtaken(graph, awaited, senders)
+  }
+}
+
+// Goes over all the nodes, again and again, until nothing changes.
+fn is_plainly_overtaken(graph: Flow<Int, Int>, awaited: EdgeId, rivals: BitSet) -> Bool {
+  roles = graph.roles()
+  role = graph.edges[awaited].message.to
+  var held_up = Map.of_pairs([(graph.edges[awaited].target, BitSet.of([bit_of(roles, role)]))])
+  loop {
+    var arrivals = List<(NodeId, BitSet)>()
+    for node, held in held_up {
+      if graph.fork_at.get(node) is some(id) {
+        (targets, waiting) = past_fork(graph.forks[id], node, held_up, awaited) else continue
+        for target in targets { arrivals.push((target, waiting)) }
+      }
+
+      for exit in graph.nodes[node].exits {
+        Edge { message, target, .. } = graph.edges[exit]
+        sender = bit_of(roles, message.from)
+        if message.to == role and rivals.has(sender) and not held.has(sender) { return true }
+
+        var waiting = held
+        if held.has(sender) { waiting.add(bit_of(roles, message.to)) }
+        arrivals.push((target, waiting))
+      }
+    }
+
+    before = held_up.map((_, held) => held.count())
+    for (node, waiting) in arrivals {
+      if not waiting.has_all(rivals) { held_up.get_or_insert(node, waiting).retain_all(waiting) }
+    }
+
+    if held_up.map((_, held) => held.count()) == before { return false }
+  }
 }
