@@ -39,6 +39,34 @@ fn inspection(workers: Size, details: Size, is_bad_first: Bool) -> Steps {
   [:loop("job", [Step.choice("boss", jobs)] + line)]
 }
 
+// Each station in turn works or is skipped. When the line closes, an auditor writes to the checker.
+fn shift(stations: Size, is_auditor_told: Bool) -> Steps {
+  names: List<Text> = List.filled_by(stations, n => "s{n + 1}")
+  var steps: Steps = names.map(station => :choice("boss", [
+    Branch {
+      to: station,
+      label: "work",
+      steps: [:message(station, "checker", "done"), :message("checker", "boss", "ok")],
+    },
+    Branch { to: station, label: "skip" },
+  ]))
+
+  var closing: Steps = names.map(station => :message("boss", station, "close"))
+  if is_auditor_told { closing.push(:message("boss", "auditor", "close")) }
+  closing.push(:message("auditor", "checker", "audit"))
+
+  steps.append([
+    :message("boss", "checker", "end"),
+    :message("checker", "boss", "ok"),
+    :choice("boss", [
+      Branch { to: "log", label: "again", steps: [:repeat("shift")] },
+      Branch { to: "log", label: "close", steps: closing },
+    ]),
+  ])
+
+  [:loop("shift", steps)]
+}
+
 fn timed(name: Str, work: fn()) {
   began = Clock.monotonic()
   tasks.isolated(
@@ -74,4 +102,20 @@ fn main() {
       expect_accepted(inspection(1_000, details: 0, is_bad_first), roles: 2_003, states: 5_006)
     })
   }
+
+  timed("1,000 stations and an auditor", () => {
+    expect_accepted(shift(1_000, is_auditor_told: true), roles: 1_004, states: 9_014)
+  })
+
+  timed("1,000 stations and an auditor who isn't told", () => {
+    _ = conversation.project(shift(1_000, is_auditor_told: false)) catch e {
+      :unseen_choice(unseen) = e else panic("{e}")
+      if unseen.role != "checker" or unseen.chooser != "boss" { panic("{e}") }
+      if unseen.place != [0, 1_002] { panic("{e}") }
+      if (unseen.first.branch, unseen.second.branch) != (0, 1) { panic("{e}") }
+      return
+    }
+
+    panic("the race was missed")
+  })
 }
