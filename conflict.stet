@@ -199,95 +199,143 @@ internal fn find_race<Role: Name, Label: Name>(
     every next_edges in states { has_no_race(flow, next_edges) }
   }
 
-  // An edge may be awaited in many states, so it's searched once for its rivals in all of them.
-  var suspects = Set<EdgeId>()
-  contested = senders_by_edge(flow, roles, states)
-  for awaited, senders in contested {
-    invariant flow.forks.size > 0 or every done, others in contested {
-      _rest.has(done) or suspects.has(done) or outruns(flow, roles, done, others)
+  waits = contested_waits(flow, roles, states)
+  var race: (StateId, Conflict)? = none
+  edges = waits.states_by_edge.keys().sorted()
+  for at, awaited in edges {
+    invariant if race is some((id, conflict)) {
+      id < states.size and are_distinct(flow, states[id], conflict)
     }
 
-    if overtaking.find_rival(flow, roles, awaited, senders) is not none { suspects.add(awaited) }
-  }
-
-  // That search is more cautious than a state's own, since it goes on after that one would stop.
-  for id, next_edges in states {
-    invariant flow.forks.size > 0 or every earlier in states[..id] { has_no_race(flow, earlier) }
-
-    if doubt_about_sender(flow, roles, next_edges, suspects) is some(conflict) {
-      return (id, conflict)
+    invariant race is not none or flow.forks.size > 0 or every done in edges[..at] {
+      every id in waits.states_by_edge[done] { outruns(flow, roles, done, waits.senders[id], []) }
     }
+
+    // Once there's a race, only an earlier one matters.
+    until = if race is some((id, _)) { id } else { states.size }
+    earlier = waits.states_by_edge[awaited].filter(id => id < until)
+    (id, rival) = first_overtaken(flow, roles, awaited, earlier, waits.senders) else continue
+    mistaken = states[id].first_where(edge => flow.edges[edge].message.from == rival)
+      else panic("a rival is one of the senders")
+    race = (id, (:event_at(awaited), :event_at(mistaken)))
   }
 
-  none
+  race
 }
 
-// For each edge that's awaited along with another peer's, returns all those states' senders.
-fn senders_by_edge<Role: Name, Label: Name>(
+// The states in which a role waits for several peers.
+data Waits {
+  senders: Map<StateId, BitSet> = Map(),
+
+  // For each edge, those in which it's awaited, in order.
+  states_by_edge: Map<EdgeId, List<StateId>> = Map(),
+}
+
+fn contested_waits<Role: Name, Label: Name>(
   flow: Flow<Role, Label>,
   roles: Set<Role>,
   states: [List<EdgeId>],
-) -> Map<EdgeId, BitSet> {
+) -> Waits {
   proved require flow.is_among(roles) and every next_edges in states { are_edges(flow, next_edges) }
   claim never panics
   claim terminates
-  claim every edge, _ in result { edge < flow.edges.size }
-  claim every next_edges in states {
-    every edge in next_edges { lists_rivals(flow, roles, result, next_edges, edge) }
-  }
+  claim result.is_sound(flow, roles, states)
+  claim every id, next_edges in states { result.lists(flow, id, next_edges) }
 
-  var contested = Map<EdgeId, BitSet>()
+  var waits = Waits {}
   for id, next_edges in states {
-    invariant every edge, _ in contested { edge < flow.edges.size }
-    invariant every earlier in states[..id] {
-      every edge in earlier { lists_rivals(flow, roles, contested, earlier, edge) }
-    }
+    invariant waits.is_sound(flow, roles, states)
+    invariant every earlier in 0..id { waits.lists(flow, earlier, states[earlier]) }
 
     senders = several_senders(flow, roles, next_edges) else continue
+    waits.senders[id] = senders
     for at, awaited in next_edges {
-      invariant every edge, _ in contested { edge < flow.edges.size }
-      invariant every earlier in states[..id] {
-        every edge in earlier { lists_rivals(flow, roles, contested, earlier, edge) }
-      }
+      invariant waits.is_sound(flow, roles, states) and waits.senders.has(id)
+      invariant every earlier in 0..id { waits.lists(flow, earlier, states[earlier]) }
+      invariant every edge in next_edges[..at] { waits.has(edge, id) }
 
-      invariant every edge in next_edges[..at] {
-        lists_rivals(flow, roles, contested, next_edges, edge)
-      }
-
-      contested.get_or_insert_by(awaited, () => BitSet()).add_all(senders)
+      waits.states_by_edge.get_or_insert(awaited, []).push(id)
     }
   }
 
-  contested
+  waits
 }
 
-// Looks for a race that one of the suspects may lose, in one state.
-fn doubt_about_sender<Role: Name, Label: Name>(
+// Returns the first of the states in which another sender may overtake the awaited edge, and who.
+//
+// An edge may be awaited in very many states, so one search takes the senders of a whole group of
+// them, and clears each state that has none of the rivals that it finds. That search is more
+// cautious than a state's own, since it goes on after that one would stop. So the states that it
+// leaves in doubt are searched again, in a smaller group.
+fn first_overtaken<Role: Name, Label: Name>(
   flow: Flow<Role, Label>,
   roles: Set<Role>,
-  next_edges: [EdgeId],
-  suspects: Set<EdgeId>,
-) -> Conflict? {
-  proved require flow.is_among(roles) and are_edges(flow, next_edges)
+  awaited: EdgeId,
+  states: [StateId],
+  senders: Map<StateId, BitSet>,
+) -> (StateId, Role)? {
+  proved require awaited < flow.edges.size and flow.is_among(roles)
+  proved require every id in states { senders.has(id) }
   claim never panics
   claim terminates
-  claim if result is some(conflict) { are_distinct(flow, next_edges, conflict) }
-  claim if result is none and flow.forks.is_empty() {
-    every awaited in next_edges {
-      if suspects.has(awaited) { is_safe_to_await(flow, next_edges, awaited) }
-    }
+  claim if result is some((id, rival)) {
+    states.has(id)
+      and is_in(roles, senders[id], rival)
+      and rival != flow.edges[awaited].message.from
   }
 
-  senders = try several_senders(flow, roles, next_edges)
-  for awaited in next_edges {
-    if not suspects.has(awaited) { continue }
-    rival = overtaking.find_rival(flow, roles, awaited, senders) else continue
-    mistaken = next_edges.first_where(edge => flow.edges[edge].message.from == rival)
-      else panic("a rival is one of the senders")
-    return (:event_at(awaited), :event_at(mistaken))
+  claim if result is none and flow.forks.is_empty() {
+    every id in states { outruns(flow, roles, awaited, senders[id], []) }
+  }
+
+  var suspects = copy states, group = copy states
+  while group.first() is some(first) {
+    invariant (every id in suspects { states.has(id) }) and every id in group { suspects.has(id) }
+    invariant group.size > 0 or suspects.is_empty()
+    invariant flow.forks.size > 0 or every id in states {
+      suspects.has(id) or outruns(flow, roles, awaited, senders[id], [])
+    }
+
+    decreases (suspects.size, group.size)
+
+    rivals = overtaking.find_rivals(flow, roles, awaited, all_senders(group, senders))
+    rival_bits = BitSet.of(rivals.map(rival => bit_of(roles, rival)))
+    cleared = Set.of(group.filter(id => not senders[id].has_any(rival_bits)))
+    if cleared.size > 0 {
+      suspects.retain(id => not cleared.has(id))
+      group = copy suspects
+      continue
+    }
+
+    rival = rivals.first_where(each => senders[first].has(bit_of(roles, each)))
+      else panic("the state wasn't cleared")
+    if group.size == 1 { return (first, rival) }
+
+    // States that share a rival tend to be cleared together.
+    bit = bit_of(roles, rival)
+    alike = group.filter(id => senders[id].has(bit))
+    if alike.size < group.size { group = alike } else { group.truncate(group.size / 2) }
   }
 
   none
+}
+
+fn all_senders(states: [StateId], senders: Map<StateId, BitSet>) -> BitSet {
+  proved require every id in states { senders.has(id) }
+  claim every bit: Int {
+    result.has(bit) == any id in states { senders[id].has(bit) }
+  }
+
+  var all = BitSet()
+  for at, id in states {
+    invariant every bit: Int {
+      all.has(bit) == any done in states[..at] { senders[done].has(bit) }
+    }
+
+    all.add_all(senders[id])
+  }
+
+  all
 }
 
 // Returns the edges' senders, or none if they all have the same one.

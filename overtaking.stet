@@ -8,35 +8,36 @@ import ./description { Message, Name }
 import ./flow { Edge, EdgeId, Flow, Fork, NodeId }
 import ./runs { Run }
 
-// Supposes that the awaited edge's message is slow. Returns a rival among the other senders that
-// could send to the same role in the meantime, if there is one.
+// Supposes that the awaited edge's message is slow. Returns the rivals among the other senders that
+// could send to the same role in the meantime.
 //
 // Until the role reads that message it sends nothing, which holds up whoever waits for it, and so
 // on. Where branches join, a role only counts as held up if it is in all of them. That may find a
 // rival that no single run has, but tracking each run would take exponential time.
 //
 // A set of roles is copied at every step, so it's held as the bits of their positions in `roles`.
-internal fn find_rival<Role: Name, Label: Name>(
+internal fn find_rivals<Role: Name, Label: Name>(
   flow: Flow<Role, Label>,
   roles: Set<Role>,
   awaited: EdgeId,
   senders: BitSet,
-) -> Role? {
+) -> List<Role> {
   proved require awaited < flow.edges.size and flow.is_among(roles)
   claim never panics
   claim terminates
-  claim if result is some(rival) {
+  claim every rival in result {
     is_in(roles, senders, rival) and rival != flow.edges[awaited].message.from
   }
 
-  claim if result is none and flow.forks.is_empty() { outruns(flow, roles, awaited, senders) }
+  claim if flow.forks.is_empty() { outruns(flow, roles, awaited, senders, result) }
 
-  var rivals = copy senders
+  var rivals = copy senders, found = List<Role>()
   rivals.remove(bit_of(roles, flow.edges[awaited].message.from))
   role = flow.edges[awaited].message.to
   first = flow.edges[awaited].target
   var held_up = Map.of_pairs([(first, BitSet.of([bit_of(roles, role)]))]), pending = Agenda(first)
   while pending.pop() is some(node) {
+    invariant accounts_for(roles, senders, flow.edges[awaited].message.from, rivals, found)
     invariant held_up.get(first) is some(held) and every who in roles {
       if is_in(roles, held, who) { who == role }
     }
@@ -69,6 +70,7 @@ internal fn find_rival<Role: Name, Label: Name>(
     spec work = total_held(held_up, roles.size) + pending.entries()
     for at, exit in flow.nodes[node].exits {
       invariant held_up.has(node)
+      invariant accounts_for(roles, senders, flow.edges[awaited].message.from, rivals, found)
       invariant every id, held in held_up { id < flow.nodes.size and is_below(held, roles.size) }
       invariant every id: NodeId { not pending.has(id) or held_up.has(id) }
       invariant held_up.size > reached
@@ -89,7 +91,8 @@ internal fn find_rival<Role: Name, Label: Name>(
       if waiting.has(sender) {
         waiting.add(bit_of(roles, edge.message.to))
       } else if edge.message.to == role and rivals.has(sender) {
-        return edge.message.from
+        found.push(edge.message.from)
+        rivals.remove(sender)
       }
 
       prove are_held(roles, waiting, held_up[node], edge.message)
@@ -131,7 +134,7 @@ internal fn find_rival<Role: Name, Label: Name>(
     }
   }
 
-  none
+  found
 }
 
 // Returns where the search goes from a fork's node or a part's end, and who is held up there.
@@ -207,16 +210,17 @@ pub spec fn is_in<Role: Name>(roles: Set<Role>, bits: BitSet, role: Role) -> Boo
   roles.position(role) is some(bit) and bits.has(bit)
 }
 
-// None of the other senders can overtake the edge's message.
+// None of the other senders can overtake the edge's message, but for the exceptions.
 pub spec fn outruns<Role: Name, Label: Name>(
   flow: Flow<Role, Label>,
   roles: Set<Role>,
   awaited: EdgeId,
   senders: BitSet,
+  exceptions: [Role],
 ) -> Bool {
   awaited < flow.edges.size and every rival in roles {
     if is_in(roles, senders, rival) and rival != flow.edges[awaited].message.from {
-      cannot_overtake(flow, flow.edges[awaited], rival)
+      exceptions.has(rival) or cannot_overtake(flow, flow.edges[awaited], rival)
     }
   }
 }

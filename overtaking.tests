@@ -17,7 +17,7 @@ fn is_overtaken(steps: Steps) -> Bool {
   graph = flow.build(steps)
   roles = graph.roles()
   awaited = graph.edges.find_where(edge => edge.message.label == "slow") else panic("it's there")
-  find_rival(graph, roles, awaited, BitSet.of([bit_of(roles, "a")])) is not none
+  find_rivals(graph, roles, awaited, BitSet.of([bit_of(roles, "a")])) == ["a"]
 }
 
 test "a rival that's held up in one part is free in another" {
@@ -70,7 +70,7 @@ test "the order of the search doesn't change its verdict" (seed: u64) {
   for awaited, edge in graph.edges {
     rivals = roles.keys().filter(role => not edge.message.involves(role) and rng.chance(0.7))
     senders = BitSet.of(rivals.map(role => bit_of(roles, role)))
-    expect (find_rival(graph, roles, awaited, senders) is not none)
+    expect (find_rivals(graph, roles, awaited, senders).size > 0)
       == is_plainly_overtaken(graph, awaited, senders)
   }
 }

@@ -44,19 +44,42 @@ pub spec fn has_no_race<Role: Name, Label: Name>(
   every awaited in next_edges { is_safe_to_await(flow, next_edges, awaited) }
 }
 
-// The awaited edge is listed with each of the state's other senders.
-spec fn lists_rivals<Role: Name, Label: Name>(
+spec fn Waits.has(self, edge: EdgeId, state: Int) -> Bool {
+  @states_by_edge.get(edge) is some(ids) and ids.has(state)
+}
+
+// Each state that's listed has the edge, and the senders that it's said to.
+spec fn Waits.is_sound<Role: Name, Label: Name>(
+  self,
   flow: Flow<Role, Label>,
   roles: Set<Role>,
-  contested: Map<EdgeId, BitSet>,
-  next_edges: [EdgeId],
-  awaited: EdgeId,
+  states: [List<EdgeId>],
 ) -> Bool {
-  awaited < flow.edges.size and every other in next_edges {
-    other < flow.edges.size
-      and (flow.edges[other].message.from == flow.edges[awaited].message.from
-        or (contested.get(awaited) is some(senders)
-          and is_in(roles, senders, flow.edges[other].message.from)))
+  (every edge, ids in @states_by_edge {
+    edge < flow.edges.size and every id in ids {
+      @senders.has(id) and id < states.size and states[id].has(edge)
+    }
+  })
+    and every id, senders in @senders {
+      id < states.size and every role in roles {
+        is_in(roles, senders, role) == any edge in states[id] {
+          edge < flow.edges.size and flow.edges[edge].message.from == role
+        }
+      }
+    }
+}
+
+// The state is listed for each of its edges, unless they all have the same sender.
+spec fn Waits.lists<Role: Name, Label: Name>(
+  self,
+  flow: Flow<Role, Label>,
+  state: Int,
+  next_edges: [EdgeId],
+) -> Bool {
+  are_edges(flow, next_edges) and every edge in next_edges {
+    @has(edge, state) or every other in next_edges {
+      flow.edges[other].message.from == flow.edges[edge].message.from
+    }
   }
 }
 

@@ -2,6 +2,19 @@
 // that leads there.
 part of overtaking
 
+// Each sender but the awaited one is still being watched for, or has been found to overtake.
+spec fn accounts_for<Role: Name>(
+  roles: Set<Role>,
+  senders: BitSet,
+  awaited: Role,
+  rivals: BitSet,
+  found: [Role],
+) -> Bool {
+  (every who in found { roles.has(who) }) and every who in roles {
+    (is_in(roles, rivals, who) or found.has(who)) == (is_in(roles, senders, who) and who != awaited)
+  }
+}
+
 // The edge lets no rival overtake, and the search either went on past it or had no need to.
 spec fn is_handled<Role: Name, Label: Name>(
   roles: Set<Role>,
