@@ -60,6 +60,10 @@ pub spec fn Protocol.has_no_gates(self) -> Bool {
   every own in @machines { own.gates.is_empty() }
 }
 
+pub spec fn Protocol.has_no_machine_over(self, max_states: Int) -> Bool {
+  every own in @machines { own.states.size <= max_states }
+}
+
 // Why a description was turned away.
 pub type Rejection<Role, Label> =
   | malformed(Malformed<Role, Label>)
@@ -96,12 +100,17 @@ Miscast<Role: Shown> is Shown {
   }
 }
 
+// The most states that a role's machine may have.
+pub const default_max_states: Size = 1_000_000
+
 // Checks a description, and derives each role's machine from it.
 pub fn project<Role: Name, Label: Name>(steps: [Step<Role, Label>]) -> Protocol<Role, Label>
     fails Rejection<Role, Label> {
   // It ends with a protocol or a rejection, unless the steps are nested too deeply for the stack.
   claim never panics except ["deep recursion"]
   claim terminates
+
+  claim if succeeds { result.has_no_machine_over(default_max_states) }
 
   // The rest is proved of descriptions that have no side-by-side step, and only tested of others.
   spec is_sequential = runs.is_sequential(steps)
