@@ -1,9 +1,7 @@
 # Notes
 
 ## Open questions about the spec
-- **May one participant play two roles in a cast?** We say no, even if the two never exchange a
-  message. A name has one machine, and one queue to each peer, so sharing it could mix up messages.
-  The cast fails, and names both roles. Such a participant needs a name for each role.
+None.
 
 ## Rules that must always hold
 1. If everyone follows their machine, nobody is left waiting for a message that will never come.
@@ -27,6 +25,11 @@
 12. Casting leaves the first protocol, and any monitors made from it, as they were.
 13. A cast's time grows only in step with the size of the machines. A program that never casts
     doesn't pay for casting, in answers, time or proofs.
+14. No protocol has a machine with more states than its limit. Raising the limit never changes a
+    protocol that was accepted, and all that's proved holds whatever the limit.
+15. Unless its machines are huge, the time to answer a description grows at most with the square of
+    its size, whether it's accepted or rejected, and however its branches are ordered. 1,000 roles
+    and 7,000 messages take a few seconds.
 
 ## Other rules
 - The choice that's blamed is the one at which the two runs part, even if it's a choice inside that
@@ -39,17 +42,19 @@
 - In a branch that sends a part into an endless loop, a role stops after its own shares, and never
   takes its later steps.
 - Only one of a description's problems is reported. Malformed steps come first, and then each role's
-  unseen choices, in the order in which the roles are first mentioned. A race between a role's peers
-  comes after that role's other doubts.
+  problems, in the order in which the roles are first mentioned. Of a role's unseen choice and its
+  machine's size, it's whichever is met first. A race between its peers comes after both.
 - Two branches may begin with the same label if they're addressed to different roles.
 - A loop needn't have a way out. A role that such a loop goes on without is finished.
 - An empty description is accepted, and has no roles.
 - A monitor only orders its own role's events. Messages that share no role may happen in either
   order, whichever the description lists first.
-- A machine may have several states that behave alike, since it isn't minimized.
+- A machine may have several states that behave alike, since it isn't minimized. They all count
+  toward the limit.
 - A role may be left waiting for as long as others choose to go round a loop, if it's needed
   whenever they leave it. That doesn't count as being stuck.
 - Only one of a cast's problems is reported. Unknown roles come first, and the one that's named is
   the table's first. Of roles that would share a name, it's the first two that clash, in the order
   of `roles()`.
+- One participant may not play two roles in a cast, even if the two never exchange a message.
 - A table may not list an unknown role, even to give it the name that it has.

@@ -68,8 +68,9 @@ numbers, Text and records of those. A description is a list of steps, so two joi
 | `:repeat(name)` | Goes back to the start of the nearest enclosing loop with that name. |
 | `:side_by_side(parts)` | Runs every part, each a list of steps, interleaved in any way. A role goes on to the later steps once it has done its own share of every part. |
 
-`project(steps)` returns a `Protocol`, or fails with one of two cases. Each has a `place`, which is
-the path of indexes, from 0, through the lists of steps, branches and parts.
+`project(steps)` returns a `Protocol`, or fails with one of three cases, which can be printed. The
+first two have a `place`, which is the path of indexes, from 0, through the lists of steps, branches
+and parts.
 
 - `:malformed(m)` is a message to oneself, a choice with no branches or with two that begin with the
   same message, a repeat that's outside its loop or before the loop's first message, a step that
@@ -77,6 +78,8 @@ the path of indexes, from 0, through the lists of steps, branches and parts.
 - `:unseen_choice(u)` gives the `role`, the `chooser`, and the `first` and `second` of two branches
   that the role can't tell apart. Each has its index, its opening message, a run that takes it, and
   what the role has to do after that run.
+- `:too_many_states(t)` gives a `role` whose machine would have more states than the `limit`. See
+  "Time and size" below.
 
 A role needn't hear of a choice from the chooser, or at once, or at all. It only has to know these
 things at each point, from the messages that it has sent and received:
@@ -207,20 +210,29 @@ A machine's size adds up over the parts. A chair that asks 1,000 voters side by 
 A cast copies each machine once, so its time grows in step with their size. Casting those 1,000
 voters takes about 3 ms.
 
-A machine can be exponentially large, and nothing limits that, so don't project descriptions from
-people you don't trust. It happens when a role's last n messages all bear on where the conversation
-may be, even if it does the same wherever that is. Say that a logger hears `ok` or `bad` of every
-reading, and that a `bad` may begin a recheck of 22 readings. Its machine has 4 million states, and
-takes 20 s to find. The cure is to tell it when a recheck begins.
+**No machine may have more than 1,000,000 states.** To give another limit, higher or lower, write
+`project(steps, max_states: 2_000_000)`. It counts just the states of each role's own machine,
+including those with gates. Once a machine passes it, `project` fails with `:too_many_states`, and
+doesn't work out the rest. Finding a million states takes about 5 s and 1 GB.
+
+A machine grows exponentially when a role's last n messages all bear on where the conversation may
+be, even if it does the same wherever that is. Say that a logger hears `ok` or `bad` of every
+reading, and that a `bad` may begin a recheck of 20 readings. That takes 1,048,576 states, and each
+further reading doubles them. The usual cure is to tell the role where it is. If the logger gets a
+message of its own when a recheck begins, it needs 21 states.
+
+The limit isn't one on time or memory. Every role may come close to it, and each state costs more in
+a larger description. So for descriptions from people you don't trust, lower it and limit their
+size.
 
 Steps that are nested too deeply overflow the stack, which is a panic. On a native build with Text
 for roles and labels, 80,000 levels fit and 150,000 don't. Larger types leave room for fewer.
 
 ## What's proved, and what's tested
 
-The proofs cover any types of role and label, and any number of roles, messages and moves. They
-assume that memory and time don't run out. They don't cover your transport or your participants, and
-what they say of participants who follow their machines assumes this:
+The proofs cover any types of role and label, any number of roles, messages and moves, and any limit
+on states. They assume that memory and time don't run out. They don't cover your transport or your
+participants, and what they say of participants who follow their machines assumes this:
 - Messages from each role to each other arrive reliably and in order, and a send never blocks on a
   full queue.
 - A role reads only from the peers that it's waiting for, and from whichever of them has a message.
@@ -243,6 +255,8 @@ Proved of the calls, **if the description has no side-by-side step**:
 
 Proved of the calls, **with or without that step**:
 - `project` ends with a protocol or a rejection. Its only panic is overflowing the stack.
+- No machine has more states than the limit, even after a cast. A `:too_many_states` gives the limit
+  that was in force.
 - `protocol.machine` and `protocol.monitor` give the role's own machine. They fail exactly when
   `protocol.roles()` doesn't list the role.
 - A monitor accepts exactly the events that its state and its shares' states list. If it refuses
@@ -277,6 +291,8 @@ Only tested, on examples and on random descriptions with up to seven roles:
 - That a good description isn't turned away. A well-formed one is accepted if each chooser begins
   every branch by telling all the other roles which it is, and examples show the other merges.
   Nothing proves that a rejection was needed.
+- That `:too_many_states` is only reported of a role whose machine really would pass the limit, and
+  that raising the limit never changes a protocol that was accepted.
 - Which descriptions are `:malformed`, with the flaw and its place, and which problem is
   reported when there are several.
 - That a cast protocol accepts every run of the description under the new names, and no others. The

@@ -28,6 +28,7 @@ pub type Malformed<Role, Label> = description.Malformed<Role, Label>
 pub type UnseenChoice<Role, Label> = unseen_choice.UnseenChoice<Role, Label>
 pub type Alternative<Role, Label> = unseen_choice.Alternative<Role, Label>
 pub type Boundary = unseen_choice.Boundary
+pub type TooManyStates<Role> = projection.TooManyStates<Role>
 
 pub type Event<Role, Label> = machine.Event<Role, Label>
 pub type State<Role: Name, Label: Name> = machine.State<Role, Label>
@@ -68,12 +69,14 @@ pub spec fn Protocol.has_no_machine_over(self, max_states: Int) -> Bool {
 pub type Rejection<Role, Label> =
   | malformed(Malformed<Role, Label>)
   | unseen_choice(UnseenChoice<Role, Label>)
+  | too_many_states(TooManyStates<Role>)
 
 Rejection<Role: Shown, Label: Shown> is Shown {
   fn text(self) -> Text {
     match self {
       :malformed(malformed) => "{malformed}"
       :unseen_choice(unseen) => "{unseen}"
+      :too_many_states(excess) => "{excess}"
     }
   }
 }
@@ -100,17 +103,20 @@ Miscast<Role: Shown> is Shown {
   }
 }
 
-// The most states that a role's machine may have.
+// The most states that a role's machine may have, unless the caller gives another limit.
 pub const default_max_states: Size = 1_000_000
 
 // Checks a description, and derives each role's machine from it.
-pub fn project<Role: Name, Label: Name>(steps: [Step<Role, Label>]) -> Protocol<Role, Label>
-    fails Rejection<Role, Label> {
+pub fn project<Role: Name, Label: Name>(
+  steps: [Step<Role, Label>],
+  max_states: Size = default_max_states,
+) -> Protocol<Role, Label> fails Rejection<Role, Label> {
   // It ends with a protocol or a rejection, unless the steps are nested too deeply for the stack.
   claim never panics except ["deep recursion"]
   claim terminates
 
-  claim if succeeds { result.has_no_machine_over(default_max_states) }
+  claim if succeeds { result.has_no_machine_over(max_states) }
+  claim if fails :too_many_states(excess) { excess.limit == max_states }
 
   // The rest is proved of descriptions that have no side-by-side step, and only tested of others.
   spec is_sequential = runs.is_sequential(steps)
@@ -139,12 +145,19 @@ pub fn project<Role: Name, Label: Name>(steps: [Step<Role, Label>]) -> Protocol<
 
   graph = flow.build(steps) catch e { fail :malformed(e) }
   roles = graph.roles()
-  if graph.forks.size > 0 { return project_lanes(graph, roles) }
+  if graph.forks.size > 0 { return project_lanes(graph, roles, max_states) }
 
-  machines = roles.map(role => Frozen.of(projection.machine_for(graph, roles, role))) catch e {
-    // What's true of the graph's runs is true of the description's.
-    proof unseen_choice.is_true_of_description(e, graph, steps)
-    fail :unseen_choice(e)
+  machines = roles.map(
+    role => Frozen.of(projection.machine_for(graph, roles, role, max_states))
+  ) catch e {
+    match e {
+      unseen_choice.UnseenChoice(unseen) => {
+        // What's true of the graph's runs is true of the description's.
+        proof unseen_choice.is_true_of_description(unseen, graph, steps)
+        fail :unseen_choice(unseen)
+      }
+      projection.TooManyStates(excess) => fail :too_many_states(excess)
+    }
   }
 
   protocol = Protocol { roles_in_order: roles, machines }
@@ -171,12 +184,20 @@ pub fn project<Role: Name, Label: Name>(steps: [Step<Role, Label>]) -> Protocol<
 fn project_lanes<Role: Name, Label: Name>(
   graph: Flow<Role, Label>,
   take roles: Set<Role>,
+  max_states: Size,
 ) -> Protocol<Role, Label> fails Rejection<Role, Label> {
   proved require start < graph.nodes.size and graph.is_among(roles)
+  claim if succeeds { result.has_no_machine_over(max_states) }
+  claim if fails :too_many_states(excess) { excess.limit == max_states }
 
   lanes = Lanes(graph, roles)
-  machines = roles.map(role => Frozen.of(side_by_side.machine_for(lanes, role))) catch e {
-    fail :unseen_choice(e)
+  machines = roles.map(
+    role => Frozen.of(side_by_side.machine_for(lanes, role, max_states))
+  ) catch e {
+    match e {
+      unseen_choice.UnseenChoice(unseen) => fail :unseen_choice(unseen)
+      projection.TooManyStates(excess) => fail :too_many_states(excess)
+    }
   }
 
   Protocol { roles_in_order: roles, machines }

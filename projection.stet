@@ -8,19 +8,32 @@ import ./description { Message, Name }
 import ./flow { Edge, EdgeId, Flow, NodeId, start }
 import ./machine { Event, Machine, State, StateId, state_after }
 import ./runs { Run, events_of }
-import ./unseen_choice
+import ./unseen_choice { UnseenChoice }
 import ./view { View, leads }
 
-// Fails if the role would have to act on a choice that it wasn't told about.
+// A role's machine would have more states than the limit.
+pub data TooManyStates<Role> { role: Role, limit: Size }
+
+TooManyStates<Role: Shown> is Shown {
+  fn text(self) -> Text {
+    "{@role}'s machine would have more states than the limit of {@limit}"
+  }
+}
+
+// Fails if the role would have to act on a choice that it wasn't told about, or would need more
+// than `max_states` states.
 internal fn machine_for<Role: Name, Label: Name>(
   flow: Flow<Role, Label>,
   roles: Set<Role>,
   role: Role,
+  max_states: Size,
 ) -> Machine<Role, Label> {
   proved require start < flow.nodes.size and flow.is_among(roles)
   claim never panics
   claim terminates
-  claim if fails unseen { unseen.role == role and unseen.is_true_in(flow) }
+  claim if fails UnseenChoice(unseen) { unseen.role == role and unseen.is_true_in(flow) }
+  claim if fails TooManyStates(excess) { excess.role == role and excess.limit == max_states }
+  claim if succeeds { result.states.size <= max_states }
   claim if succeeds { result.role == role and result.gates.is_empty() }
   claim if succeeds { result.is_among(roles) }
   claim if succeeds and flow.forks.is_empty() { follows_every_run(flow, role, result.states) }
@@ -40,10 +53,10 @@ internal fn machine_for<Role: Name, Label: Name>(
     invariant found.tracks(flow, role, 0, start)
       and every id, state in states { found.is_complete(flow, role, id, state) }
 
-    // Each state comes from a different set of seeds.
-    decreases node_sets(flow.nodes.size).size - states.size
+    invariant states.size <= max_states
+    decreases max_states - states.size
 
-    proof few_states(flow, role, found)
+    if found.next_edges.size > max_states { fail TooManyStates { role, limit: max_states } }
     states.push(found.transitions(flow, role, states.size))
   }
 
@@ -99,7 +112,6 @@ type Found<Role: Name, Label: Name> {
   by_seeds: Map<List<NodeId>, StateId> = Map(),
 }
   claim @arrivals.size == @next_edges.size and @histories.size == @next_edges.size
-  claim @next_edges.size <= @by_seeds.size
   claim every id, arrival in @arrivals {
     is_before(arrival, id) and @histories[id] == history_of(@histories, arrival)
   }
@@ -149,7 +161,7 @@ fn Found.state_at(
   take arrival: Arrival<Role, Label>?,
 ) -> StateId {
   proved require @is_sound(flow, role) and is_before(arrival, @next_edges.size)
-  proved require is_node_set(seeds, flow.nodes.size)
+  proved require every seed in seeds { seed < flow.nodes.size }
   proved require every seed in seeds {
     leads(flow, role, start, history_of(@histories, arrival), seed)
   }
@@ -217,7 +229,6 @@ fn targets<Role: Name, Label: Name>(flow: Flow<Role, Label>, edges: [EdgeId]) ->
     edge < flow.edges.size and result.has(flow.edges[edge].target)
   }
 
-  claim is_node_set(result, flow.nodes.size)
   claim every node in result {
     any edge in edges { flow.edges[edge].target == node }
   }

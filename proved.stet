@@ -5,9 +5,13 @@ import ./runs
 
 // A generic function is proved for the types that it's used with, and the demo only has three
 // roles. Nothing calls this, so it has `project` proved for types that nothing is known about.
-pub fn project_any<Role: Name, Label: Name>(steps: [Step<Role, Label>]) -> Protocol<Role, Label> {
+pub fn project_any<Role: Name, Label: Name>(
+  steps: [Step<Role, Label>],
+  max_states: Size,
+) -> Protocol<Role, Label> {
   claim never panics except ["deep recursion"]
   claim terminates
+  claim if succeeds { result.has_no_machine_over(max_states) }
   claim if succeeds and runs.is_sequential(steps) {
     network.has_no_surprises(result) and network.keeps_to(result, steps)
   }
@@ -16,7 +20,7 @@ pub fn project_any<Role: Name, Label: Name>(steps: [Step<Role, Label>]) -> Proto
     network.never_deadlocks(result) and network.never_sticks(result)
   }
 
-  conversation.project(steps)
+  conversation.project(steps, max_states)
 }
 
 // An importer that claims this much has all of `project` proved again, at its own types.
@@ -29,17 +33,19 @@ pub fn project_texts(steps: [Step<Text, Text>]) -> Protocol<Text, Text> {
 // What `project` promises its participants survives a cast, at any types.
 pub fn cast_any<Role: Name, Label: Name>(
   steps: [Step<Role, Label>],
+  max_states: Size,
   names: Map<Role, Role>,
 ) -> Protocol<Role, Label> {
   claim never panics except ["deep recursion"]
   claim terminates
+  claim if succeeds { result.has_no_machine_over(max_states) }
   claim if succeeds and runs.is_sequential(steps) {
     network.has_no_surprises(result)
       and network.never_deadlocks(result)
       and network.never_sticks(result)
   }
 
-  conversation.project(steps).cast(names)
+  conversation.project(steps, max_states).cast(names)
 }
 
 // Takes a new monitor through a role's events. The claims on `project` are about `accepts`, and

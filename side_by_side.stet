@@ -2,24 +2,32 @@
 import ./description { Name }
 import ./lane { Actor, Lanes, Token }
 import ./machine { Gate, Machine, State, StateId }
-import ./projection
+import ./projection { TooManyStates }
 import ./retelling
+import ./unseen_choice { UnseenChoice }
 import ./view
 
-// Fails if the role would have to act on a choice that it wasn't told about.
+// Fails if the role would have to act on a choice that it wasn't told about, or would need more
+// than `max_states` states.
 internal fn machine_for<Role: Name, Label: Name>(
   lanes: Lanes<Role, Label>,
   role: Role,
+  max_states: Size,
 ) -> Machine<Role, Label> {
   proved require lanes.roles.has(role)
   claim never panics
   claim terminates
+  claim if fails TooManyStates(excess) { excess.role == role and excess.limit == max_states }
+  claim if succeeds { result.states.size <= max_states }
   claim if succeeds { result.role == role and result.is_among(lanes.roles) }
 
   actor = lane.position_in(lanes.roles, role)
   own = lanes.of(actor)
-  with_cues = projection.machine_for(own, lanes.actors, actor) catch unseen {
-    fail retelling.retell(lanes, own, role, unseen)
+  with_cues = projection.machine_for(own, lanes.actors, actor, max_states) catch e {
+    match e {
+      UnseenChoice(unseen) => fail retelling.retell(lanes, own, role, unseen)
+      TooManyStates(_) => fail TooManyStates { role, limit: max_states }
+    }
   }
 
   // A state in which the role sends a cue has nothing else, and becomes a gate.

@@ -5,7 +5,7 @@ type Steps = List<Step<Text, Text>>
 
 fn printed(steps: Steps, role: Text) -> Text {
   graph = flow.build(steps)
-  "{machine_for(Lanes(graph, graph.roles()), role)}"
+  "{machine_for(Lanes(graph, graph.roles()), role, max_states: 100)}"
 }
 
 fn quote(carrier: Text) -> Steps {

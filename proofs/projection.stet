@@ -54,9 +54,7 @@ spec fn Found.is_sound(self, flow: Flow<Role, Label>, role: Role) -> Bool {
       }
     })
     and every seeds, state in @by_seeds {
-      is_node_set(seeds, flow.nodes.size)
-        and state < @next_edges.size
-        and every seed in seeds { @tracks(flow, role, state, seed) }
+      state < @next_edges.size and every seed in seeds { @tracks(flow, role, state, seed) }
     }
 }
 
@@ -190,48 +188,4 @@ proof fn edge_is_covered<Role: Name, Label: Name>(
   } else {
     covers(flow, role, next_edges, flow.edges[edge].target)
   }
-}
-
-// Some of the first `count` nodes, in increasing order.
-spec fn is_node_set(nodes: [Int], count: Int) -> Bool {
-  every i, node in nodes {
-    0 <= node < count and every j in 0..i { nodes[j] < node }
-  }
-}
-
-spec fn node_sets(count: Int) -> [[Int]] {
-  if count <= 0 { return [[]] }
-  smaller = node_sets(count - 1)
-  smaller + smaller.map(nodes => nodes + [count - 1])
-}
-
-proof fn is_among_node_sets(nodes: [Int], count: Int) {
-  require is_node_set(nodes, count)
-  claim node_sets(count).has(nodes)
-  decreases max(count, 0)
-
-  if count <= 0 { return }
-
-  if nodes.last() == count - 1 {
-    earlier = nodes[..nodes.size - 1]
-    is_among_node_sets(earlier, count - 1)
-  } else {
-    is_among_node_sets(nodes, count - 1)
-  }
-}
-
-proof fn few_states<Role: Name, Label: Name>(
-  flow: Flow<Role, Label>,
-  role: Role,
-  found: Found<Role, Label>,
-) {
-  require found.is_sound(flow, role)
-  claim found.next_edges.size <= node_sets(flow.nodes.size).size
-
-  sets = node_sets(flow.nodes.size)
-  prove every seeds in found.by_seeds.keys() { sets.has(seeds) } by {
-    is_among_node_sets(seeds, flow.nodes.size)
-  }
-
-  pigeonhole<List<NodeId>, [Int]>(found.by_seeds.keys(), seeds => seeds, sets)
 }

@@ -1,5 +1,5 @@
 // Projects descriptions whose machines are at or far beyond the default limit on states.
-import conversation { Branch, Step }
+import conversation { Branch, Protocol, Rejection, Step, TooManyStates }
 import tasks
 
 type Steps = List<Step<Text, Text>>
@@ -30,11 +30,36 @@ fn timed(name: Str, time_limit: Duration, work: fn()) {
   Console.print("{name}: {Clock.monotonic() - began}")
 }
 
-fn expect_rejected(steps: Steps) {
-  _ = conversation.project(steps) catch _ { return }
+fn expect_logger_over(
+  limit: Size,
+  project: fn() -> Protocol<Text, Text> fails Rejection<Text, Text>,
+) {
+  _ = project() catch e {
+    if e == :too_many_states(TooManyStates { role: "logger", limit }) { return }
+    panic("{e}")
+  }
+
   panic("it was accepted")
 }
 
+fn logger_states(steps: Steps, max_states: Size) -> Size {
+  conversation.project(steps, max_states).machine("logger").states.size
+}
+
 fn main() {
-  timed("a recheck of 40 readings", 20s, () => expect_rejected(recheck(40)))
+  for readings in [20, 40] {
+    timed("a recheck of {readings} readings", 20s, () => {
+      expect_logger_over(1_000_000, () => conversation.project(recheck(readings)))
+    })
+  }
+
+  timed("a higher limit", 30s, () => {
+    states = logger_states(recheck(20), max_states: 2_000_000) catch e { panic("{e}") }
+    if states != 1_048_576 { panic("the logger has {states} states") }
+  })
+
+  timed("a recheck beside another part", 1s, () => {
+    steps: Steps = [:side_by_side([recheck(40), [:message("x", "logger", "hello")]])]
+    expect_logger_over(10_000, () => conversation.project(steps, max_states: 10_000))
+  })
 }

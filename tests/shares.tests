@@ -169,6 +169,7 @@ fn answer(steps: Steps) -> Text {
     return match e {
       :malformed(found) => "{found.place[2..]} is malformed"
       :unseen_choice(unseen) => "{unseen.role} is in doubt at {unseen.place[2..]}"
+      :too_many_states(excess) => panic("{excess}")
     }
   }
 

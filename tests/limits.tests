@@ -1,0 +1,130 @@
+// The limit on how many states a machine may have.
+import conversation { Branch, Malformed, Protocol, Rejection, Step, TooManyStates }
+import random
+import ./parted_samples
+import ./samples
+
+type Steps = List<Step<Text, Text>>
+
+// The logger hears of every reading, and `announcement` when a recheck begins.
+fn recheck(readings: Size, announcement: Text = "bad") -> Steps {
+  relays = ["ok", "bad"].map(label => Branch<Text, Text> {
+    to: "hub",
+    label,
+    steps: [:message("hub", "logger", label)],
+  })
+
+  var again: Steps = [:message("hub", "logger", announcement)]
+  again.grow_by(readings, :choice("sensor", relays))
+  branches = relays + [Branch { to: "hub", label: "recheck", steps: again }]
+  [:loop("read", [:choice("sensor", branches), :repeat("read")])]
+}
+
+fn sizes(protocol: Protocol<Text, Text>) -> List<Size> {
+  protocol.roles().map(role => protocol.machine(role).states.size)
+}
+
+fn printed<Role: conversation.Name + Shown, Label: conversation.Name + Shown>(
+  protocol: Protocol<Role, Label>,
+) -> List<Text> {
+  protocol.roles().map(role => "{role}\n{protocol.machine(role)}")
+}
+
+test "a machine of exactly the limit is fine" {
+  protocol = conversation.project(recheck(10), max_states: 1_024)
+  expect sizes(protocol) == [11, 34, 1_024]
+  expect printed(protocol) == printed(conversation.project(recheck(10)))
+}
+
+test "the first role that would pass the limit is reported" {
+  (max_states, role) =
+    each((1_023, "logger"), (34, "logger"), (33, "hub"), (11, "hub"), (10, "sensor"))
+  expect conversation.project(recheck(10), max_states) fails :too_many_states(TooManyStates {
+    role: role,
+    limit: max_states,
+  })
+}
+
+test "the rejection can be printed" {
+  rejection: Rejection<Text, Text> =
+    :too_many_states(TooManyStates { role: "logger", limit: 1_023 })
+  expect "{rejection}" == "logger's machine would have more states than the limit of 1023"
+}
+
+test "telling the logger that a recheck begins is the cure" {
+  expect conversation.project(recheck(40, "recheck")).machine("logger").states.size == 41
+}
+
+test "a machine with gates has the same limit, and its gates count" {
+  steps: Steps = [:side_by_side([recheck(10), [:message("x", "logger", "hello")]])]
+  protocol = conversation.project(steps, max_states: each(1_027, 10_000))
+  expect protocol.machine("logger").states.size == 1_027
+  expect conversation.project(steps, max_states: 1_026) fails :too_many_states(TooManyStates {
+    role: "logger",
+    limit: 1_026,
+  })
+}
+
+test "with a limit of none, only a description with no roles is accepted" {
+  expect conversation.project<Text, Text>([], max_states: 0).roles().is_empty()
+
+  checkout: Steps = [
+    :loop("haggle", [
+      :message("seller", "buyer", "quote"),
+      :choice("buyer", [
+        Branch { to: "seller", label: "counter", steps: [:repeat("haggle")] },
+        Branch { to: "seller", label: "accept", steps: [:message("seller", "bank", "charge")] },
+        Branch { to: "seller", label: "decline", steps: [:message("seller", "bank", "cancel")] },
+      ]),
+    ]),
+  ]
+
+  expect conversation.project(checkout, max_states: 0) fails :too_many_states(TooManyStates {
+    role: "seller",
+    limit: 0,
+  })
+}
+
+test "a malformed step is reported before any machine's size" {
+  steps: Steps = [:message("a", "b", "x"), :message("c", "c", "y")]
+  expect conversation.project(steps, max_states: 0) fails :malformed(Malformed {
+    place: [1],
+    flaw: :message_to_self(_),
+  })
+}
+
+test "an earlier role's unseen choice is reported before a later one's size, and the reverse" {
+  doubt: Steps = [
+    :choice("a", [
+      Branch { to: "b", label: "yes", steps: [:message("c", "b", "yes")] },
+      Branch { to: "b", label: "no", steps: [:message("c", "b", "no")] },
+    ]),
+  ]
+
+  expect conversation.project(doubt + recheck(10), max_states: 100) fails :unseen_choice(_)
+  expect conversation.project<Text, Text>(
+    [:side_by_side([recheck(10), doubt])],
+    max_states: 100,
+  ) fails :too_many_states(TooManyStates { role: "logger", limit: 100 })
+}
+
+test "a limit rejects just the protocols that pass it, and changes no other" (seed: u64) {
+  var rng = random.new(seed)
+  (steps, protocol) = if rng.chance(0.7) {
+    samples.accepted(edit rng, samples.Kind.all[rng.below(3)])
+  } else {
+    parted_samples.accepted(edit rng, parted_samples.Kind.all[rng.below(2)])
+  }
+
+  for limit in 0..=protocol.roles().sum(role => protocol.machine(role).states.size) {
+    if protocol.roles().first_where(role => protocol.machine(role).states.size > limit)
+        is some(role) {
+      expect conversation.project(steps, limit) fails :too_many_states(TooManyStates {
+        role: role,
+        limit: limit,
+      })
+    } else {
+      expect printed(conversation.project(steps, limit)) == printed(protocol)
+    }
+  }
+}
