@@ -149,6 +149,12 @@ in order. **Keep a queue for each sender, and read only from the peers in `waiti
 peer's message may arrive early, and has to stay queued until then. If it lists several peers, read
 from whichever has a message. Don't block on one of them, since it may never send.
 
+**Each run needs queues of its own,** even if the same participants take part in another. One way is
+to put the run's id on every message, and keep a queue for each run and sender. Monitors can't
+notice a mix-up, since they only see a peer and a label. If two orders share the bank's queue from
+the seller, its monitors may accept the `charge` for the declined order, and the `cancel` for the
+accepted one.
+
 **In a side-by-side step, keep every share going.** A monitor may then expect sends and receives
 together. Don't block on one peer, or wait to read while you have something to send, since the other
 side may be doing the same. Send when you're ready, read from whichever peer in `waiting_for()` has
@@ -190,6 +196,10 @@ Each role in the table goes by its new name everywhere, and the others keep thei
 apply at once, so two roles may change places. Labels, the order of roles and of events, the numbers
 of states, and gates are as they were. The first protocol and its monitors don't change, and the new
 one can be cast again, by its new names.
+
+**A cast doesn't keep runs apart, so each still needs queues of its own.** Two casts may both have
+`books` send to `rail`. If they share that queue, one run can read the other's message, and the
+monitors can't notice the mix-up.
 
 A cast that can't be made fails with a `Miscast`, which can be printed, and has two cases:
 
@@ -235,6 +245,8 @@ on states. They assume that memory and time don't run out. They don't cover your
 participants, and what they say of participants who follow their machines assumes this:
 - Messages from each role to each other arrive reliably and in order, and a send never blocks on a
   full queue.
+- Each run has queues of its own, so nobody reads another run's message. Monitors can't notice a
+  mix-up.
 - A role reads only from the peers that it's waiting for, and from whichever of them has a message.
 
 Proved of every description that `project` accepts, **if it has no side-by-side step**:
