@@ -155,6 +155,11 @@ notice a mix-up, since they only see a peer and a label. If two orders share the
 the seller, its monitors may accept the `charge` for the declined order, and the `cancel` for the
 accepted one.
 
+**A send may never wait for room in a queue.** Monitors don't limit how far a sender gets ahead of
+its reader, so the queues have to grow as needed. If two roles stream to each other side by side,
+each monitor accepts any number of sends with no read. If both then block on a full queue, they stop
+for good.
+
 **In a side-by-side step, keep every share going.** A monitor may then expect sends and receives
 together. Don't block on one peer, or wait to read while you have something to send, since the other
 side may be doing the same. Send when you're ready, read from whichever peer in `waiting_for()` has
