@@ -220,6 +220,12 @@ internal fn find_race<Role: Name, Label: Name>(
     race = (id, (:event_at(awaited), :event_at(mistaken)))
   }
 
+  prove every id, next_edges in states {
+    race is not none or flow.forks.size > 0 or has_no_race(flow, next_edges)
+  } by {
+    if race is none and flow.forks.is_empty() { waits_are_safe(flow, roles, states, waits, id) }
+  }
+
   race
 }
 
@@ -298,11 +304,20 @@ fn first_overtaken<Role: Name, Label: Name>(
 
     decreases (suspects.size, group.size)
 
-    rivals = overtaking.find_rivals(flow, roles, awaited, all_senders(group, senders))
-    rival_bits = BitSet.of(rivals.map(rival => bit_of(roles, rival)))
-    cleared = Set.of(group.filter(id => not senders[id].has_any(rival_bits)))
+    everyone = all_senders(group, senders)
+    rivals = overtaking.find_rivals(flow, roles, awaited, everyone)
+    cleared = free_of(rivals, roles, group, senders)
     if cleared.size > 0 {
-      suspects.retain(id => not cleared.has(id))
+      prove every id in cleared {
+        flow.forks.size > 0 or outruns(flow, roles, awaited, senders[id], [])
+      } by {
+        if flow.forks.is_empty() {
+          is_cleared(flow, roles, awaited, everyone, rivals, senders[id])
+        }
+      }
+
+      prove suspects.has(cleared.key_at(0))
+      suspects = without(suspects, cleared)
       group = copy suspects
       continue
     }
@@ -318,6 +333,36 @@ fn first_overtaken<Role: Name, Label: Name>(
   }
 
   none
+}
+
+// Returns the states that have none of the rivals among their senders.
+fn free_of<Role: Name>(
+  rivals: [Role],
+  roles: Set<Role>,
+  states: [StateId],
+  senders: Map<StateId, BitSet>,
+) -> Set<StateId> {
+  proved require every rival in rivals { roles.has(rival) }
+  proved require every id in states { senders.has(id) }
+  claim never panics
+  claim every id in result {
+    states.has(id) and every rival in rivals { not is_in(roles, senders[id], rival) }
+  }
+
+  claim every id in states {
+    result.has(id) or any rival in rivals { is_in(roles, senders[id], rival) }
+  }
+
+  bits = BitSet.of(rivals.map(rival => bit_of(roles, rival)))
+  Set.of(states.filter(id => not senders[id].has_any(bits)))
+}
+
+fn without(states: [StateId], dropped: Set<StateId>) -> List<StateId> {
+  claim every id: StateId { result.has(id) == (states.has(id) and not dropped.has(id)) }
+  claim result.size <= states.size
+  claim if any id in states { dropped.has(id) } { result.size < states.size }
+
+  states.filter(id => not dropped.has(id))
 }
 
 fn all_senders(states: [StateId], senders: Map<StateId, BitSet>) -> BitSet {

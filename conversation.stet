@@ -254,6 +254,11 @@ pub fn Protocol.cast(self, names: Map<Role, Role>) -> Protocol<Role, Label> fail
   // The names change, and nothing else does.
   claim if succeeds { result.roles() == @roles().map(role => goes_by(names, role)) }
   claim if succeeds { casting.has_cast_machines(result, self, names) }
+  claim if succeeds {
+    every limit: Int {
+      result.has_no_machine_over(limit) or not @has_no_machine_over(limit)
+    }
+  }
 
   // It can't cause a surprise or a deadlock, or leave anyone behind.
   claim if succeeds { casting.is_as_safe(result, self) }

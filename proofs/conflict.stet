@@ -83,6 +83,46 @@ spec fn Waits.lists<Role: Name, Label: Name>(
   }
 }
 
+proof fn waits_are_safe<Role: Name, Label: Name>(
+  flow: Flow<Role, Label>,
+  roles: Set<Role>,
+  states: [List<EdgeId>],
+  waits: Waits,
+  state: StateId,
+) {
+  require flow.is_among(roles), state < states.size
+  require waits.is_sound(flow, roles, states), waits.lists(flow, state, states[state])
+  require every edge, ids in waits.states_by_edge {
+    every id in ids { outruns(flow, roles, edge, waits.senders[id], []) }
+  }
+
+  claim has_no_race(flow, states[state])
+
+  prove every awaited in states[state] { is_safe_to_await(flow, states[state], awaited) } by {
+    if waits.has(awaited, state) {
+      prove outruns(flow, roles, awaited, waits.senders[state], [])
+      prove every other in states[state] {
+        is_in(roles, waits.senders[state], flow.edges[other].message.from)
+      }
+    }
+  }
+}
+
+// A state that has none of the rivals that its group's search found has none at all.
+proof fn is_cleared<Role: Name, Label: Name>(
+  flow: Flow<Role, Label>,
+  roles: Set<Role>,
+  awaited: EdgeId,
+  everyone: BitSet,
+  rivals: [Role],
+  senders: BitSet,
+) {
+  require outruns(flow, roles, awaited, everyone, rivals)
+  require every bit: Int { not senders.has(bit) or everyone.has(bit) }
+  require every rival in rivals { not is_in(roles, senders, rival) }
+  claim outruns(flow, roles, awaited, senders, [])
+}
+
 spec fn is_safe_to_await<Role: Name, Label: Name>(
   flow: Flow<Role, Label>,
   next_edges: [EdgeId],
