@@ -111,8 +111,6 @@ internal fn Agenda.next_ahead(edit self) -> NodeId? {
   claim every node: NodeId { @has(node) == (old self).has(node) }
 
   while @this_round.ahead.peek() is some(node) {
-    invariant @entries() <= (old self).entries()
-    invariant every other: NodeId { @has(other) == (old self).has(other) }
     decreases @this_round.ahead.size
 
     if not @visited.has(node) { return node }

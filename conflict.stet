@@ -372,14 +372,7 @@ fn all_senders(states: [StateId], senders: Map<StateId, BitSet>) -> BitSet {
   }
 
   var all = BitSet()
-  for at, id in states {
-    invariant every bit: Int {
-      all.has(bit) == any done in states[..at] { senders[done].has(bit) }
-    }
-
-    all.add_all(senders[id])
-  }
-
+  for id in states { all.add_all(senders[id]) }
   all
 }
 

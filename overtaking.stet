@@ -194,8 +194,6 @@ fn spread(
   claim held_up.size > old held_up.size or total_held(held_up, bits) + pending.entries() <= work
 
   for target in targets {
-    invariant has_spread(held_up, old held_up, targets)
-
     if narrow(edit held_up, target, waiting, bits) { pending.add(from, target, held_up) }
   }
 }

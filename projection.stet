@@ -53,6 +53,7 @@ internal fn machine_for<Role: Name, Label: Name>(
     invariant found.tracks(flow, role, 0, start)
       and every id, state in states { found.is_complete(flow, role, id, state) }
 
+    // The last pass finds no new state, so the check below has seen them all.
     invariant states.size <= max_states
     decreases max_states - states.size
 
