@@ -1,7 +1,10 @@
 # Notes
 
 ## Open questions about the spec
-None.
+- **Does rule 15 have to cover hundreds of different near-races over the same messages?** That one
+  shape, which README.md describes under "Time and size", still grows with the cube. Each state
+  there is safe for a reason of its own, and gets its own search for each message. We left it, since
+  the simple ways to share those searches would change which descriptions are accepted.
 
 ## Rules that must always hold
 1. If everyone follows their machine, nobody is left waiting for a message that will never come.

@@ -217,7 +217,11 @@ A cast that can't be made fails with a `Miscast`, which can be printed, and has 
 Accepting an event is one hash lookup, or in a side-by-side step about one for each share.
 Projecting 100,000 messages between two roles takes about 0.1 s. With many roles or branches, the
 time grows with the square of the description's size, so 1,000 roles with 7,000 messages take a few
-seconds.
+seconds. That goes whether it's accepted or rejected, and however its branches are ordered.
+
+One shape is known to grow with the cube. A role awaits the same hundreds of messages in hundreds of
+states, each beside a different peer who only just fails to overtake them: either the role holds
+that peer up, or it holds up a helper who does. With 400 of each, that takes about 13 s.
 
 A machine's size adds up over the parts. A chair that asks 1,000 voters side by side, in rounds, has
 4,002 states. Projecting that and taking the chair through a round takes about 1 s.
@@ -323,4 +327,5 @@ The tests check runs, participants and rejections against a reading of descripti
 network of real monitors that share no code with the claims. For surprises, deadlocks and unread
 messages, that tries every order of events, with up to two messages in each queue. With a
 side-by-side step, it does so for descriptions of up to four roles and 16 steps. The time that
-`project` and `cast` take is only measured, by the scripts in test/.
+`project` and `cast` take is only measured, by the scripts in test/, on examples and on large shapes
+drawn at random.
