@@ -71,7 +71,7 @@ internal fn Agenda.add(edit self, from: NodeId, node: NodeId, held_up: Map<NodeI
   } else if @is_first_round and not is_late {
     round.repeats.push(Repeat { node, held: held_up[node].count() }, is_repeated_sooner)
   } else {
-    // In later rounds the counts are stale, and going by them can take a round for each loop.
+    // After the first round, going by the counts can take a round for each nested loop.
     round.repeats.push(Repeat { node }, is_repeated_sooner)
   }
 }
