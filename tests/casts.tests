@@ -1,29 +1,13 @@
 // Examples of casting a protocol with the participants of one run.
-import conversation { Branch, Protocol, SharedName, Step, UnknownRole }
+import conversation { Protocol, SharedName, UnknownRole }
+import ./examples { Steps }
+import ./helpers { printed }
 
-type Steps = List<Step<Text, Text>>
-
-fn checkout() -> Protocol<Text, Text> {
-  conversation.project<Text, Text>([
-    :loop("haggle", [
-      :message("seller", "buyer", "quote"),
-      :choice("buyer", [
-        Branch { to: "seller", label: "counter", steps: [:repeat("haggle")] },
-        Branch { to: "seller", label: "accept", steps: [:message("seller", "bank", "charge")] },
-        Branch { to: "seller", label: "decline", steps: [:message("seller", "bank", "cancel")] },
-      ]),
-    ]),
-  ])
-}
+fn checkout() -> Protocol<Text, Text> { conversation.project(examples.haggling()) }
 
 fn names(take pairs: List<(Text, Text)>) -> Map<Text, Text> { Map.of_pairs(pairs) }
 
 const participants = names([("buyer", "cart7"), ("seller", "books"), ("bank", "north")])
-
-// Every machine's role and text, in order.
-fn printed(protocol: Protocol<Text, Text>) -> List<Text> {
-  protocol.roles().map(role => "{protocol.machine(role).role}\n{protocol.machine(role)}")
-}
 
 fn failure(take pairs: List<(Text, Text)>) -> Text {
   protocol = checkout()

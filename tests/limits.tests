@@ -1,10 +1,10 @@
 // The limit on how many states a machine may have.
 import conversation { Branch, Malformed, Protocol, Rejection, Step, TooManyStates }
 import random
+import ./examples { Steps }
+import ./helpers { printed }
 import ./parted_samples
 import ./samples
-
-type Steps = List<Step<Text, Text>>
 
 // The logger hears of every reading, and `announcement` when a recheck begins.
 fn recheck(readings: Size, announcement: Text = "bad") -> Steps {
@@ -22,12 +22,6 @@ fn recheck(readings: Size, announcement: Text = "bad") -> Steps {
 
 fn sizes(protocol: Protocol<Text, Text>) -> List<Size> {
   protocol.roles().map(role => protocol.machine(role).states.size)
-}
-
-fn printed<Role: conversation.Name + Shown, Label: conversation.Name + Shown>(
-  protocol: Protocol<Role, Label>,
-) -> List<Text> {
-  protocol.roles().map(role => "{role}\n{protocol.machine(role)}")
 }
 
 test "a machine of exactly the limit is fine" {
@@ -67,22 +61,9 @@ test "a machine with gates has the same limit, and its gates count" {
 
 test "with a limit of none, only a description with no roles is accepted" {
   expect conversation.project<Text, Text>([], max_states: 0).roles().is_empty()
-
-  checkout: Steps = [
-    :loop("haggle", [
-      :message("seller", "buyer", "quote"),
-      :choice("buyer", [
-        Branch { to: "seller", label: "counter", steps: [:repeat("haggle")] },
-        Branch { to: "seller", label: "accept", steps: [:message("seller", "bank", "charge")] },
-        Branch { to: "seller", label: "decline", steps: [:message("seller", "bank", "cancel")] },
-      ]),
-    ]),
-  ]
-
-  expect conversation.project(checkout, max_states: 0) fails :too_many_states(TooManyStates {
-    role: "seller",
-    limit: 0,
-  })
+  expect conversation.project(examples.haggling(), max_states: 0) fails :too_many_states(
+    TooManyStates { role: "seller", limit: 0 }
+  )
 }
 
 test "a malformed step is reported before any machine's size" {

@@ -1,6 +1,7 @@
 // The machines that accepted descriptions give.
 import conversation { Step, UnknownRole }
-import ./shop { Party, Steps, Word, branch, checkout }
+import ./helpers { branch }
+import ./shop { Party, Steps, Word, checkout }
 
 fn machine(steps: Steps, role: Party) -> Text { "{conversation.project(steps).machine(role)}" }
 

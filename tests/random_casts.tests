@@ -28,29 +28,12 @@ fn name(names: Names, role: Int) -> Int {
   if names.has(role) { names[role] } else { role }
 }
 
-fn rewritten(steps: Steps, names: Names) -> Steps {
-  steps.map(step => match step {
-    :message(from, to, label) => :message(name(names, from), name(names, to), label)
-    :choice(chooser, branches) => :choice(
-      name(names, chooser),
-      branches.map(branch => Branch {
-        to: name(names, branch.to),
-        label: branch.label,
-        steps: rewritten(branch.steps, names),
-      }),
-    )
-    :loop(title, body) => :loop(title, rewritten(body, names))
-    :repeat(title) => :repeat(title)
-    :side_by_side(parts) => :side_by_side(parts.map(own => rewritten(own, names)))
-  })
-}
-
 test "casting, once or twice, is like projecting a description that has the new names" (seed: u64) {
   var rng = random.new(seed)
   var (steps, protocol) = sample(edit rng)
   for _ in 0..2 {
     names = good_table(edit rng, protocol.roles())
-    steps = rewritten(steps, names)
+    steps = samples.renamed(steps, role => name(names, role))
     protocol = protocol.cast(names)
 
     wanted = conversation.project(steps)

@@ -40,6 +40,24 @@ pub fn accepted(edit rng: Rng, kind: Kind) -> (Steps, Protocol<Int, Int>) {
   panic("nothing is being accepted")
 }
 
+// Returns the same description, with each role under the name that it's given.
+pub fn renamed(steps: Steps, name: fn(Int) -> Int) -> Steps {
+  steps.map(step => match step {
+    :message(from, to, label) => :message(name(from), name(to), label)
+    :choice(chooser, branches) => :choice(
+      name(chooser),
+      branches.map(branch => Branch {
+        to: name(branch.to),
+        label: branch.label,
+        steps: renamed(branch.steps, name),
+      }),
+    )
+    :loop(title, body) => :loop(title, renamed(body, name))
+    :repeat(_) => step
+    :side_by_side(parts) => :side_by_side(parts.map(own => renamed(own, name)))
+  })
+}
+
 type Author { rng: Rng, roles: Int }
 
 fn Author.steps(edit self, depth: Int, loops: [Text]) -> Steps {

@@ -97,7 +97,9 @@ test "two conversations with one role in common can run side by side, each as it
 ) {
   var rng = random.new(seed)
   (left, left_alone) = samples.accepted(edit rng, each(samples.Kind.all))
-  right = renamed(parted_samples.accepted(edit rng, each(Kind.all)).0)
+
+  // Only role 0 keeps its name.
+  right = samples.renamed(parted_samples.accepted(edit rng, each(Kind.all)).0, role => -role)
   right_alone = conversation.project(right)
   together = conversation.project<Int, Int>([:side_by_side([left, right])])
 
@@ -137,21 +139,6 @@ test "a role's machine has gates just if the role is in two parts of one step" (
 
 fn mentions(steps: Steps, role: Int) -> Bool {
   events_of(role, meaning.of(steps).messages_from(0)).size > 0
-}
-
-// Gives every role but 0 a new name.
-fn renamed(steps: Steps) -> Steps {
-  steps.map(step => match step {
-    :message(from, to, label) => :message(-from, -to, label)
-    :choice(from, branches) => :choice(-from, branches.map(branch => Branch {
-      to: -branch.to,
-      label: branch.label,
-      steps: renamed(branch.steps),
-    }))
-    :loop(name, body) => :loop(name, renamed(body))
-    :repeat(_) => step
-    :side_by_side(parts) => :side_by_side(parts.map(own => renamed(own)))
-  })
 }
 
 test "a description gets the same answer when it's the only part of a step" (seed: u64) {

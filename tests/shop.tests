@@ -1,13 +1,10 @@
-// The roles, labels and shorthand that the examples share.
-import conversation { Branch, Step }
+// A shop whose roles and labels are variants, for several files of tests.
+import conversation { Step }
+import ./helpers { branch }
 
 pub type Party = buyer | seller | bank | courier
 pub type Word = order | quote | counter | accept | decline | charge | cancel | paid | ship
 pub type Steps = List<Step<Party, Word>>
-
-pub fn branch(to: Party, label: Word, take steps: Steps = []) -> Branch<Party, Word> {
-  Branch { to, label, steps }
-}
 
 // The buyer haggles, and the bank only hears how that ended.
 pub fn checkout() -> Steps {

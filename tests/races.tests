@@ -1,6 +1,7 @@
 // Descriptions in which a role learns of a choice from whichever peer it hears from.
 import conversation { Branch, Step }
-import ./shop { Steps, branch }
+import ./helpers { branch }
+import ./shop { Party, Steps, Word }
 
 // The bank hears from the seller if the buyer accepts, and from the courier if the buyer declines.
 // `later` is what follows the seller's message.
@@ -49,8 +50,10 @@ test "a later message can't overtake if it has to wait for the role, even indire
 }
 
 test "it has to wait in every branch that leads to it" {
-  waits =
-    branch(:courier, :paid, [:message(:seller, :bank, :paid), :message(:bank, :seller, :paid)])
+  waits = branch<Party, Word>(:courier, :paid, [
+    :message(:seller, :bank, :paid),
+    :message(:bank, :seller, :paid),
+  ])
 
   // The search may come to the join by either branch first.
   orders: Steps = List.filled(each(1, 6), :message(:seller, :bank, :order))

@@ -1,13 +1,9 @@
 // Examples of parts that run side by side.
 import conversation { Branch, Event, Monitor, Step, Unexpected, UnseenChoice }
-
-type Steps = List<Step<Text, Text>>
+import ./examples { Steps, relay, turn }
+import ./helpers { branch, rejection }
 
 fn message(from: Text, to: Text, label: Text) -> Step<Text, Text> { :message(from, to, label) }
-
-fn branch(to: Text, label: Text, take steps: Steps = []) -> Branch<Text, Text> {
-  Branch { to, label, steps }
-}
 
 fn forever(from: Text, to: Text) -> Step<Text, Text> {
   :loop("forever", [message(from, to, "tick"), :repeat("forever")])
@@ -15,11 +11,6 @@ fn forever(from: Text, to: Text) -> Step<Text, Text> {
 
 fn expects(monitor: Monitor<Text, Text>, events: [Event<Text, Text>]) -> Bool {
   Set.of(monitor.expected()) == Set.of(events) and monitor.expected().size == events.size
-}
-
-fn rejection(steps: Steps) -> UnseenChoice<Text, Text> {
-  _ = conversation.project(steps) catch :unseen_choice(unseen) { return unseen }
-  panic("the description was accepted")
 }
 
 // The role, the chooser and the place.
@@ -102,17 +93,12 @@ test "a choice around the step is checked as ever" {
   expect blame(sale([])) == ("store", "buyer", [0])
 }
 
-// a tells only b which of these it chose.
-fn either(take left: Steps, take right: Steps) -> Steps {
-  [:choice("a", [branch("b", "l", left), branch("b", "r", right)])]
-}
-
 const x: Step<Text, Text> = :message("b", "c", "x")
 const y: Step<Text, Text> = :message("d", "c", "y")
 const end: Step<Text, Text> = :message("b", "c", "end")
 
 test "a role that's in several parts must know when each share is over" {
-  steps: Steps = [:side_by_side([either([x], []), [y]]), end]
+  steps: Steps = [:side_by_side([turn.either([x], []), [y]]), end]
   expect blame(steps) == ("c", "a", [0, 0, 0])
   expect "{rejection(steps)}"
     == "c can't tell which branch a chose at [0, 0, 0]: "
@@ -120,41 +106,32 @@ test "a role that's in several parts must know when each share is over" {
       + "but after (a -> b: r) its share of a part may be over, "
       + "and it may have to receive end from b"
 
-  told = either([x], [message("b", "c", "none")])
+  told = turn.either([x], [message("b", "c", "none")])
   expect conversation.project([:side_by_side([told, [y]]), end]) succeeds
 }
 
 test "what follows a share that may be over is something that really can" {
-  maybe = either([x], [])
-  expect rejection([:side_by_side([maybe, [y]])]).second.next is none
+  maybe = turn.either([x], [])
+  expect rejection<Text, Text>([:side_by_side([maybe, [y]])]).second.next is none
   expect rejection([:side_by_side([maybe, [y]]), x]).second.next == :receive("d", "y")
 
-  endless = rejection([:side_by_side([maybe, [forever("d", "c")]])])
+  endless = rejection<Text, Text>([:side_by_side([maybe, [forever("d", "c")]])])
   expect endless.second.next == :receive("d", "tick") and endless.second.boundary == :share_ends
 }
 
 test "a role that's in several parts must know that the step has begun" {
   both: Step<Text, Text> = :side_by_side([[x], [message("c", "b", "z")]])
-  expect "{rejection(either([both], [x]))}"
+  expect "{rejection(turn.either([both], [x]))}"
     == "c can't tell which branch a chose at [0]: "
       + "after (a -> b: l) a side-by-side step may begin, and it may have to send z to b, "
       + "but after (a -> b: r) it may have to receive x from b"
 }
 
 test "a role that's in one part needn't know when the step begins or ends" {
-  step: Step<Text, Text> = :side_by_side([either([x], []), [message("b", "a", "z")]])
-  protocol = conversation.project(either([step], []) + [end])
+  step: Step<Text, Text> = :side_by_side([turn.either([x], []), [message("b", "a", "z")]])
+  protocol = conversation.project(turn.either([step], []) + [end])
   expect expects(protocol.monitor("c"), [:receive("b", "x"), :receive("b", "end")])
   expect protocol.machine("c").gates.is_empty()
-}
-
-fn relay() -> Steps {
-  [
-    :choice("a", [
-      branch("c", "direct", [message("a", "b", "idle")]),
-      branch("b", "relay", [message("b", "c", "relayed")]),
-    ]),
-  ]
 }
 
 test "a message from after the step, or from another part, may arrive first" {
@@ -176,11 +153,11 @@ test "the parts beside an endless one still run" {
 }
 
 test "a role that has later steps must be told if a part will never end" {
-  maybe_endless = either([forever("a", "b")], [])
+  maybe_endless = turn.either([forever("a", "b")], [])
   expect conversation.project<Text, Text>([:side_by_side([maybe_endless, [y]])]) succeeds
   expect blame([:side_by_side([maybe_endless, [y]]), y]) == ("d", "a", [0, 0, 0])
 
-  told = either([x, forever("a", "b")], [end])
+  told = turn.either([x, forever("a", "b")], [end])
   var c = conversation.project([:side_by_side([told, [y]]), message("c", "b", "z")]).monitor("c")
   c.receive("b", "x")
   expect expects(c, [:receive("d", "y")])
