@@ -20,8 +20,11 @@ pub fn Secret.either<Role: Name, Label: Name>(
   [:choice(@chooser, [branch(@told, @labels.0, first), branch(@told, @labels.1, second)])]
 }
 
-pub fn rejection<Role: Name, Label: Name>(steps: [Step<Role, Label>]) -> UnseenChoice<Role, Label> {
-  _ = conversation.project(steps) catch :unseen_choice(unseen) { return unseen }
+pub fn rejection<Role: Name, Label: Name>(
+  steps: [Step<Role, Label>],
+  max_states: Size = conversation.default_max_states,
+) -> UnseenChoice<Role, Label> {
+  _ = conversation.project(steps, max_states) catch :unseen_choice(unseen) { return unseen }
   panic("the description was accepted")
 }
 

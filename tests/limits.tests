@@ -1,8 +1,8 @@
 // The limit on how many states a machine may have.
 import conversation { Branch, Malformed, Protocol, Rejection, Step, TooManyStates }
 import random
-import ./examples { Steps }
-import ./helpers { printed }
+import ./examples { Steps, relay, turn }
+import ./helpers { printed, rejection }
 import ./parted_samples
 import ./samples
 
@@ -87,6 +87,38 @@ test "an earlier role's unseen choice is reported before a later one's size, and
     [:side_by_side([recheck(10), doubt])],
     max_states: 100,
   ) fails :too_many_states(TooManyStates { role: "logger", limit: 100 })
+}
+
+test "a role's size is reported before a race between its peers" {
+  steps =
+    relay() + [:message("a", "c", "bye"), :message("c", "d", "one"), :message("c", "d", "two")]
+  unseen = rejection(steps, max_states: 5)
+  expect unseen.role == "c" and unseen.chooser == "a" and unseen.place == [0]
+  expect "{unseen}".ends_with("and a later message may arrive first")
+
+  (max_states, role) = each((4, "c"), (3, "a"))
+  expect conversation.project(steps, max_states) fails :too_many_states(TooManyStates {
+    role: role,
+    limit: max_states,
+  })
+}
+
+test "states that behave alike all count" {
+  onward: Step<Text, Text> = :message("c", "d", "z")
+  steps: Steps = [Step.message("c", "a", "go")]
+    + turn.either([:message("b", "c", "x"), onward], [:message("b", "c", "y"), onward])
+  expect "{conversation.project(steps, max_states: 5).machine("c")}" == """
+    0: send go to a -> 1
+    1: receive x from b -> 2
+    1: receive y from b -> 3
+    2: send z to d -> 4
+    3: send z to d -> 4
+    4: finished
+    """
+  expect conversation.project(steps, max_states: 4) fails :too_many_states(TooManyStates {
+    role: "c",
+    limit: 4,
+  })
 }
 
 test "a limit rejects just the protocols that pass it, and changes no other" (seed: u64) {

@@ -67,6 +67,15 @@ test "each monitor follows its own run" {
   expect first.is_finished() and second.expected() == [:send(:buyer, :paid)]
 }
 
+test "messages that share no role may happen in either order" {
+  protocol = conversation.project<Text, Text>([:message("a", "b", "x"), :message("c", "d", "y")])
+  a = protocol.monitor("a")
+  var c = protocol.monitor("c")
+  c.send("d", "y")
+  expect c.is_finished()
+  expect a.state == 0 and a.expected() == [:send("b", "x")]
+}
+
 test "a role that's never mentioned has no monitor" {
   expect conversation.project(checkout()).monitor(:courier) fails UnknownRole { role: :courier }
   expect conversation.project<Party, Word>([]).roles().is_empty()

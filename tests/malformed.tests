@@ -30,6 +30,16 @@ test "careless descriptions have every kind of flaw, and some have none" {
   expect flaws.any(flaw => flaw is some(:repeat_out_of_part(_)))
 }
 
+test "a repeat that leaves its part is reported as that, even before its loop's first message" {
+  steps: List<Step<Text, Text>> = [
+    :loop("l", [:side_by_side([[:repeat("l")], [:message("a", "b", "x")]])]),
+  ]
+
+  var complaint = ""
+  _ = conversation.project(steps) catch :malformed(found) { complaint = "{found}" }
+  expect complaint == `the step at [0, 0, 0, 0] repeats "l", which is outside its part`
+}
+
 fn reported(steps: Steps) -> Malformed<Int, Int>? {
   _ = conversation.project(steps) catch e {
     return if e is :malformed(found) { found } else { none }

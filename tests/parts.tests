@@ -42,6 +42,66 @@ test "a shop asks two carriers at once" {
   expect "{protocol.machine("buyer")}" == "0: receive offer from shop -> 1\n1: finished"
 }
 
+test "a role may have three shares" {
+  protocol = conversation.project<Text, Text>([
+    :side_by_side([
+      [message("a", "hub", "x")],
+      [message("b", "hub", "y")],
+      [message("hub", "c", "z")],
+    ]),
+    message("hub", "a", "bye"),
+  ])
+
+  expect "{protocol.machine("hub")}" == """
+    0: split -> 1 and 2 and 3
+    1: receive x from a -> 4
+    2: receive y from b -> 4
+    3: send z to c -> 4
+    4: join 3 shares -> 5
+    5: send bye to a -> 6
+    6: finished
+    """
+
+  var hub = protocol.monitor("hub"), refusal = ""
+  hub.send("a", "bye") catch e { refusal = "{e}" }
+  expect refusal
+    == "hub can't send bye to a: expected to receive x from a or receive y from b or send z to c"
+}
+
+test "a share that splits again is listed as its own shares" {
+  inner: Step<Text, Text> = :side_by_side([[message("a", "c", "x")], [message("b", "c", "y")]])
+  protocol = conversation.project<Text, Text>([
+    :side_by_side([[inner, message("a", "c", "z")], [message("c", "d", "w")]]),
+    message("c", "d", "end"),
+  ])
+
+  expect "{protocol.machine("c")}" == """
+    0: split -> 1 and 2
+    1: split -> 3 and 4
+    2: send w to d -> 5
+    3: receive x from a -> 6
+    4: receive y from b -> 6
+    5: join 2 shares -> 7
+    6: join 2 shares -> 8
+    7: send end to d -> 9
+    8: receive z from a -> 5
+    9: finished
+    """
+
+  var c = protocol.monitor("c")
+  expect c.state == 0 and c.shares == [2, 3, 4]
+  c.receive("a", "x")
+  expect c.state == 0 and c.shares == [2, 4, 6]
+  after_x = copy c
+  c.receive("b", "y")
+  expect c.state == 0 and c.shares == [2, 8]
+  c.receive("a", "z")
+  expect c.state == 0 and c.shares == [2, 5]
+  c.send("d", "w")
+  expect c.state == 7 and c.shares.is_empty()
+  expect after_x.shares == [2, 4, 6]
+}
+
 fn stream(from: Text, to: Text) -> Steps {
   [:loop("s", [:choice(from, [branch(to, "data", [:repeat("s")]), branch(to, "end")])])]
 }
@@ -125,6 +185,18 @@ test "a role that's in several parts must know that the step has begun" {
     == "c can't tell which branch a chose at [0]: "
       + "after (a -> b: l) a side-by-side step may begin, and it may have to send z to b, "
       + "but after (a -> b: r) it may have to receive x from b"
+}
+
+test "it must know which step has begun, even if two are written alike" {
+  both: Step<Text, Text> = :side_by_side([[x], [y]])
+  unseen = rejection(turn.either([both], [both]))
+  expect unseen.first.boundary == :step_begins and unseen.second.boundary == :step_begins
+  expect "{unseen}"
+    == "c can't tell which branch a chose at [0]: "
+      + "after (a -> b: l) a side-by-side step may begin, and it may have to receive x from b, "
+      + "but after (a -> b: r) a side-by-side step may begin, and it may have to receive y from d"
+
+  expect conversation.project(turn.either([], []) + [both]).machine("c").states.size == 4
 }
 
 test "a role that's in one part needn't know when the step begins or ends" {
