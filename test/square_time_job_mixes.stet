@@ -2,7 +2,7 @@
 // machines do. This tries every mix of some ordinary parts, at a size where the square takes about
 // a second and the cube takes far longer.
 import conversation { Branch, Step }
-import tasks
+import ./common/timing { timed }
 
 // About five times what the slowest mix needs.
 const time_per_pair_of_messages = 1us
@@ -99,34 +99,18 @@ fn message_count(steps: Steps) -> Int {
   })
 }
 
-fn is_quick(name: Str, steps: Steps, time_limit: Duration) -> Bool {
-  began = Clock.monotonic()
-  tasks.isolated(limits: tasks.Limits { cpu: :total(time_limit) }, () => {
-    _ = conversation.project(steps)
-  }) catch tasks.StopReport(report) {
-    Console.print("{name}: {report}")
-    return false
-  }
-
-  Console.print("{name}: {Clock.monotonic() - began} of {time_limit}")
-  true
-}
-
 fn main() {
-  var slow = 0
   for style in Style.all {
     for order in Order.all {
       for ending in Ending.all {
         steps = description(style, order, ending, jobs: 600)
         time_limit = time_per_pair_of_messages * message_count(steps).pow(2)
-        if not is_quick("{style}, {order}, {ending}", steps, time_limit) { slow += 1 }
+        timed("{style}, {order}, {ending}", time_limit, () => { _ = conversation.project(steps) })
       }
     }
   }
 
   // Copying a set of roles is quick enough that its cost only stands out with more of them.
   crowd = description(:checked, :any_one, :broadcast, jobs: 1_000)
-  if not is_quick("a broadcast to 1,000 workers", crowd, 10s) { slow += 1 }
-
-  if slow > 0 { panic("{slow} descriptions took too long") }
+  timed("a broadcast to 1,000 workers", 10s, () => { _ = conversation.project(crowd) })
 }

@@ -1,6 +1,8 @@
 // Projects production lines with about 1,000 roles, each of which should take a few seconds.
 import conversation { Branch, Protocol, Step }
-import tasks
+import ./common/timing { timed }
+
+const time_limit = 10s
 
 type Steps = List<Step<Text, Text>>
 
@@ -67,21 +69,9 @@ fn shift(stations: Size, is_auditor_told: Bool) -> Steps {
   [:loop("shift", steps)]
 }
 
-fn timed(name: Str, work: fn()) {
-  began = Clock.monotonic()
-  tasks.isolated(
-    limits: tasks.Limits { cpu: :total(10s) },
-    () => work(),
-  ) catch tasks.StopReport(report) {
-    panic("{name} was stopped: {report}")
-  }
-
-  Console.print("{name}: {Clock.monotonic() - began}")
-}
-
 fn expect_accepted(steps: Steps, roles: Size, states: Size) {
-  protocol = conversation.project(steps) catch e { panic("{e}") }
-  found = (protocol.roles().size, state_count(protocol) catch e { panic("{e}") })
+  protocol = conversation.project(steps)
+  found = (protocol.roles().size, state_count(protocol))
   if found != (roles, states) {
     panic("it has {found} roles and states, not {(roles, states)}")
   }
@@ -94,20 +84,20 @@ fn state_count(protocol: Protocol<Text, Text>) -> Int {
 fn main() {
   for is_bad_first in [true, false] {
     order = if is_bad_first { "bad first" } else { "part first" }
-    timed("500 inspectors, {order}", () => {
+    timed("500 inspectors, {order}", time_limit, () => {
       expect_accepted(inspection(500, details: 9, is_bad_first), roles: 1_003, states: 11_506)
     })
 
-    timed("1,000 inspectors, {order}", () => {
+    timed("1,000 inspectors, {order}", time_limit, () => {
       expect_accepted(inspection(1_000, details: 0, is_bad_first), roles: 2_003, states: 5_006)
     })
   }
 
-  timed("1,000 stations and an auditor", () => {
+  timed("1,000 stations and an auditor", time_limit, () => {
     expect_accepted(shift(1_000, is_auditor_told: true), roles: 1_004, states: 9_014)
   })
 
-  timed("1,000 stations and an auditor who isn't told", () => {
+  timed("1,000 stations and an auditor who isn't told", time_limit, () => {
     _ = conversation.project(shift(1_000, is_auditor_told: false)) catch e {
       :unseen_choice(unseen) = e else panic("{e}")
       if unseen.role != "checker" or unseen.chooser != "boss" { panic("{e}") }

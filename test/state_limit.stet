@@ -1,6 +1,6 @@
 // Projects descriptions whose machines are at or far beyond the default limit on states.
 import conversation { Branch, Protocol, Rejection, Step, TooManyStates }
-import tasks
+import ./common/timing { timed }
 
 type Steps = List<Step<Text, Text>>
 
@@ -16,18 +16,6 @@ fn recheck(readings: Size) -> Steps {
   again.grow_by(readings, :choice("sensor", relays))
   branches = relays + [Branch { to: "hub", label: "recheck", steps: again }]
   [:loop("read", [:choice("sensor", branches), :repeat("read")])]
-}
-
-fn timed(name: Str, time_limit: Duration, work: fn()) {
-  began = Clock.monotonic()
-  tasks.isolated(
-    limits: tasks.Limits { cpu: :total(time_limit) },
-    () => work(),
-  ) catch tasks.StopReport(report) {
-    panic("{name} was stopped: {report}")
-  }
-
-  Console.print("{name}: {Clock.monotonic() - began}")
 }
 
 fn expect_logger_over(
@@ -54,7 +42,7 @@ fn main() {
   }
 
   timed("a higher limit", 30s, () => {
-    states = logger_states(recheck(20), max_states: 2_000_000) catch e { panic("{e}") }
+    states = logger_states(recheck(20), max_states: 2_000_000)
     if states != 1_048_576 { panic("the logger has {states} states") }
   })
 

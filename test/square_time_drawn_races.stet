@@ -3,7 +3,7 @@
 // message in hundreds of states, beside different crews, whose later messages may overtake it.
 import conversation { Branch, Step }
 import random { Rng }
-import tasks
+import ./common/timing { timed }
 
 const shapes = 24
 const stations = 400
@@ -95,24 +95,13 @@ fn is_checker_in_doubt(steps: Steps) -> Bool {
 }
 
 fn main() {
-  var slow = 0
   for seed in 0..shapes {
     var rng = random.new(u64(seed))
     crews = names("crew", rng.between(2, 3)).map(name => draw_crew(edit rng, name))
     steps = description(crews)
-    began = Clock.monotonic()
-    has_race = tasks.isolated(
-      limits: tasks.Limits { cpu: :total(time_limit) },
-      () => is_checker_in_doubt(steps),
-    ) catch tasks.StopReport(report) {
-      Console.print("shape {seed}: {report}")
-      slow += 1
-      continue
-    }
-
-    Console.print("shape {seed}, {crews.map(crew => crew.report)}: {Clock.monotonic() - began}")
-    if has_race != crews.any(crew => crew.report == :unprompted) { panic("the verdict is wrong") }
+    has_race = crews.any(crew => crew.report == :unprompted)
+    timed("shape {seed}, {crews.map(crew => crew.report)}", time_limit, () => {
+      if is_checker_in_doubt(steps) != has_race { panic("the verdict is wrong") }
+    })
   }
-
-  if slow > 0 { panic("{slow} shapes failed") }
 }

@@ -1,6 +1,8 @@
-// Projects and casts descriptions with very many parts, and prints the times.
+// Descriptions with very many parts should take a few seconds at most, and a cast far less.
 import conversation { Branch, Event, Protocol, Step }
-import tasks
+import ./common/timing { timed }
+
+const time_limit = 10s
 
 type Steps = List<Step<Text, Text>>
 
@@ -104,21 +106,9 @@ fn doubtful_voting(voters: [Text]) -> Steps {
   [:side_by_side(votes + [maybe]), :message("chair", "log", "counted")]
 }
 
-fn timed(name: Str, work: fn()) {
-  began = Clock.monotonic()
-  tasks.isolated(
-    limits: tasks.Limits { cpu: :total(10s) },
-    () => work(),
-  ) catch tasks.StopReport(report) {
-    panic("{name} was stopped: {report}")
-  }
-
-  Console.print("{name}: {Clock.monotonic() - began}")
-}
-
 fn accepted(steps: Steps, role: Text, states: Size) -> Protocol<Text, Text> {
-  protocol = conversation.project(steps) catch e { panic("{e}") }
-  found = protocol.machine(role).states.size catch e { panic("{e}") }
+  protocol = conversation.project(steps)
+  found = protocol.machine(role).states.size
   if found != states { panic("{role} has {found} states, not {states}") }
   protocol
 }
@@ -145,27 +135,25 @@ fn cast_voters(count: Size) {
 
 fn main() {
   voters = names("voter", 1_000)
-  timed("1,000 voters", () => {
-    take_a_round(accepted(voting(voters), "chair", states: 4_002), voters) catch e { panic("{e}") }
+  timed("1,000 voters", time_limit, () => {
+    take_a_round(accepted(voting(voters), "chair", states: 4_002), voters)
   })
 
-  timed("a cast of 1,000 voters", () => {
-    cast_voters(1_000) catch e { panic("{e}") }
-  })
+  timed("a cast of 1,000 voters", time_limit, () => cast_voters(1_000))
 
-  timed("1,000 nested steps", () => {
+  timed("1,000 nested steps", time_limit, () => {
     _ = accepted(nested(names("client", 1_000)), "server", states: 3_000)
   })
 
-  timed("10,000 optional steps", () => {
+  timed("10,000 optional steps", time_limit, () => {
     _ = accepted(optional_steps(10_000), "a", states: 50_000)
   })
 
-  timed("600 workers", () => {
+  timed("600 workers", time_limit, () => {
     _ = accepted(farm(names("worker", 600)), "checker", states: 3)
   })
 
-  timed("a doubt beside 1,000 voters", () => {
+  timed("a doubt beside 1,000 voters", time_limit, () => {
     _ = conversation.project(doubtful_voting(voters)) catch e {
       if e is :unseen_choice(unseen) and unseen.second.run.size == 1_001 { return }
       panic("{e}")

@@ -4,7 +4,7 @@
 // through all of it for each of them.
 import conversation { Branch, Step }
 import random { Rng }
-import tasks
+import ./common/timing { timed }
 
 const shapes = 60
 const stages = 400
@@ -100,21 +100,8 @@ fn project_for_checker(steps: Steps) {
 }
 
 fn main() {
-  var slow = 0
   for seed in 0..shapes {
     steps = description(u64(seed))
-    began = Clock.monotonic()
-    tasks.isolated(
-      limits: tasks.Limits { cpu: :total(time_limit) },
-      () => project_for_checker(steps),
-    ) catch tasks.StopReport(report) {
-      Console.print("shape {seed}: {report}")
-      slow += 1
-      continue
-    }
-
-    Console.print("shape {seed}: {Clock.monotonic() - began}")
+    timed("shape {seed}", time_limit, () => project_for_checker(steps))
   }
-
-  if slow > 0 { panic("{slow} shapes failed") }
 }

@@ -1,6 +1,7 @@
-// Projects descriptions that are far larger than anyone would write by hand, and prints the times.
+// Descriptions that are far longer, wider or deeper than anyone would write by hand should each
+// take a few seconds at most, and give a machine of the right size.
 import conversation { Branch, Step }
-import tasks
+import ./common/timing { timed }
 
 type Steps = List<Step<Int, Int>>
 
@@ -82,27 +83,21 @@ fn guessing(stretch: Size) -> Steps {
   [:loop("guess", [:choice(0, again + [Branch { to: 1, label: 2, steps: last }])])]
 }
 
-fn check(name: Str, steps: Steps, role: Int, states: Size) {
-  began = Clock.monotonic()
-  found = tasks.isolated(
-    limits: tasks.Limits { cpu: :total(10s) },
-    () => conversation.project(steps).machine(role).states.size,
-  ) catch tasks.StopReport(report) {
-    panic("{name} was stopped: {report}")
-  }
-
-  Console.print("{name}: {Clock.monotonic() - began}")
-  if found != states { panic("{name} has {found} states, not {states}") }
+fn expect_states(name: Str, steps: Steps, role: Int, states: Size) {
+  timed(name, 10s, () => {
+    found = conversation.project(steps).machine(role).states.size
+    if found != states { panic("{role} has {found} states, not {states}") }
+  })
 }
 
 fn main() {
-  check("100,000 messages", long(100_000), role: 0, states: 100_001)
-  check("1,000 roles", ring(1_000), role: 0, states: 2)
-  check("1,000 branches", wide(1_000), role: 2, states: 1)
-  check("1,500 requests with no reply", fire_and_forget(1_500), role: 0, states: 1)
-  check("10,000 choices in a row", forks(10_000), role: 2, states: 2)
-  check("10,000 nested choices", deep(10_000), role: 1, states: 10_001)
-  check("300 workers", farm(300), role: 1, states: 2)
-  check("600 stations", assembly_line(600), role: 1, states: 1_202)
-  check("a machine that has to be huge", guessing(14), role: 2, states: (1 << 15) + 1)
+  expect_states("100,000 messages", long(100_000), role: 0, states: 100_001)
+  expect_states("1,000 roles", ring(1_000), role: 0, states: 2)
+  expect_states("1,000 branches", wide(1_000), role: 2, states: 1)
+  expect_states("1,500 requests with no reply", fire_and_forget(1_500), role: 0, states: 1)
+  expect_states("10,000 choices in a row", forks(10_000), role: 2, states: 2)
+  expect_states("10,000 nested choices", deep(10_000), role: 1, states: 10_001)
+  expect_states("300 workers", farm(300), role: 1, states: 2)
+  expect_states("600 stations", assembly_line(600), role: 1, states: 1_202)
+  expect_states("a machine that has to be huge", guessing(14), role: 2, states: (1 << 15) + 1)
 }
