@@ -1,7 +1,8 @@
 // Descriptions that are far longer, wider or deeper than anyone would write by hand should each
 // take a few seconds at most, and give a machine of the right size.
-import conversation { Branch, Step }
+import conversation { Branch, Name, Step }
 import ./common/timing { timed }
+import ./common/workloads { names, pick_a_worker, work_or_skip }
 
 type Steps = List<Step<Int, Int>>
 
@@ -53,25 +54,14 @@ fn deep(levels: Size) -> Steps {
   steps
 }
 
-// Role 0 hands each job to a worker, and role 1 takes the result from whichever that was.
-fn farm(workers: Size) -> Steps {
-  jobs = List.filled_by(workers, n => Branch<Int, Int> {
-    to: n + 2,
-    label: 0,
-    steps: [:message(n + 2, 1, 0)],
-  })
-
-  [:loop("job", [:choice(0, jobs), :message(1, 0, 0), :repeat("job")])]
+// The checker takes each job's result from whichever worker the boss gave it to.
+fn farm(workers: Size) -> workloads.Steps {
+  job = pick_a_worker(names("worker", workers), worker => [:message(worker, "checker", "done")])
+  [:loop("job", [job, :message("checker", "boss", "ok"), :repeat("job")])]
 }
 
-// Role 0 tells each station in turn to work or to skip. Those that work report to role 1.
-fn assembly_line(stations: Size) -> Steps {
-  line: Steps = List.filled_by(stations, n => :choice(0, [
-    Branch { to: n + 2, label: 0, steps: [:message(n + 2, 1, 0), :message(1, 0, 0)] },
-    Branch { to: n + 2, label: 1 },
-  ]))
-
-  line + [:message(0, 1, 0)]
+fn assembly_line(stations: Size) -> workloads.Steps {
+  work_or_skip(names("station", stations)) + [:message("boss", "checker", "end")]
 }
 
 // Role 2 can't tell which 0 began the last stretch, so it has to remember that many labels.
@@ -83,7 +73,12 @@ fn guessing(stretch: Size) -> Steps {
   [:loop("guess", [:choice(0, again + [Branch { to: 1, label: 2, steps: last }])])]
 }
 
-fn expect_states(name: Str, steps: Steps, role: Int, states: Size) {
+fn expect_states<Role: Name + Shown>(
+  name: Str,
+  steps: [Step<Role, Role>],
+  role: Role,
+  states: Size,
+) {
   timed(name, 10s, () => {
     found = conversation.project(steps).machine(role).states.size
     if found != states { panic("{role} has {found} states, not {states}") }
@@ -97,7 +92,7 @@ fn main() {
   expect_states("1,500 requests with no reply", fire_and_forget(1_500), role: 0, states: 1)
   expect_states("10,000 choices in a row", forks(10_000), role: 2, states: 2)
   expect_states("10,000 nested choices", deep(10_000), role: 1, states: 10_001)
-  expect_states("300 workers", farm(300), role: 1, states: 2)
-  expect_states("600 stations", assembly_line(600), role: 1, states: 1_202)
+  expect_states("300 workers", farm(300), role: "checker", states: 2)
+  expect_states("600 stations", assembly_line(600), role: "checker", states: 1_202)
   expect_states("a machine that has to be huge", guessing(14), role: 2, states: (1 << 15) + 1)
 }

@@ -1,12 +1,9 @@
 // Descriptions with very many parts should take a few seconds at most, and a cast far less.
 import conversation { Branch, Event, Protocol, Step }
 import ./common/timing { timed }
+import ./common/workloads { Steps, names, pick_a_worker }
 
 const time_limit = 10s
-
-type Steps = List<Step<Text, Text>>
-
-fn names(kind: Str, count: Size) -> List<Text> { List.filled_by(count, n => "{kind} {n}") }
 
 // The chair asks all the voters at once, and then tells each in turn whether there's another round.
 fn voting(voters: [Text]) -> Steps {
@@ -75,12 +72,7 @@ fn optional_steps(count: Size) -> Steps {
 // broadcast twice for each of them, since the boss may have been held up or not.
 fn farm(workers: [Text]) -> Steps {
   broadcast: List<Steps> = workers.map(worker => [:message("boss", worker, "stand by")])
-  jobs = workers.map(worker => Branch<Text, Text> {
-    to: worker,
-    label: "work",
-    steps: [:message(worker, "checker", "done")],
-  })
-
+  job = pick_a_worker(workers, worker => [:message(worker, "checker", "done")])
   verdict: Step<Text, Text> = :choice("checker", [
     Branch { to: "boss", label: "bad", steps: [:message("checker", "log", "bad"), :repeat("job")] },
     Branch {
@@ -90,7 +82,7 @@ fn farm(workers: [Text]) -> Steps {
     },
   ])
 
-  [:loop("job", [:side_by_side(broadcast), :choice("boss", jobs), verdict])]
+  [:loop("job", [:side_by_side(broadcast), job, verdict])]
 }
 
 // The chair can't tell whether the last voter has anything to say.

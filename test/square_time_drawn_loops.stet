@@ -5,6 +5,7 @@
 import conversation { Branch, Step }
 import random { Rng }
 import ./common/timing { timed }
+import ./common/workloads { Steps, checked, names, pick_a_worker }
 
 const shapes = 60
 const stages = 400
@@ -13,28 +14,21 @@ const workers = 300
 // About five times what the slowest shape needs.
 const time_limit = 5s
 
-type Steps = List<Step<Text, Text>>
-
 fn description(seed: u64) -> Steps {
   var rng = random.new(seed), line: Steps = []
   farm_at = rng.below(3) * stages / 2
   stage_seed = rng.next()
   for n in reverse 0..=stages {
-    if n == farm_at { line.insert(0, farm()) }
+    if n == farm_at {
+      line.insert(0, pick_a_worker(names("worker", workers), checked))
+    }
+
     var author = Author { rng: random.new(stage_seed), n }
     if n > 0 { line = author.stage(line) }
   }
 
   // The checker is mentioned first, so that no other role's doubt can cut the work short.
   [:message("checker", "boss", "ready"), :loop("stage 0", line + [:repeat("stage 0")])]
-}
-
-fn farm() -> Step<Text, Text> {
-  :choice("boss", List.filled_by(workers, n => Branch {
-    to: "worker {n}",
-    label: "work",
-    steps: [:message("worker {n}", "checker", "done"), :message("checker", "boss", "good")],
-  }))
 }
 
 // Every stage gets the same random numbers, so only its roles and loops are its own.

@@ -4,14 +4,13 @@
 import conversation { Branch, Step }
 import random { Rng }
 import ./common/timing { timed }
+import ./common/workloads { Steps, names, work_or_skip }
 
 const shapes = 24
 const stations = 400
 
 // About five times what the slowest shape needs.
 const time_limit = 5s
-
-type Steps = List<Step<Text, Text>>
 
 // Whether a crew writes to the checker again at the end.
 type Report =
@@ -33,8 +32,6 @@ fn draw_crew(edit rng: Rng, name: Str) -> Crew {
   }
 }
 
-fn names(kind: Str, count: Size) -> List<Text> { List.filled_by(count, n => "{kind} {n}") }
-
 fn description(crews: [Crew]) -> Steps {
   line = names("station", stations)
   mornings = crews.map(crew => Branch<Text, Text> {
@@ -50,17 +47,6 @@ fn description(crews: [Crew]) -> Steps {
   steps.push(:message("boss", "checker", "end"))
   for crew in crews { steps.append(evening(crew, line)) }
   steps
-}
-
-fn work_or_skip(workers: [Text]) -> Steps {
-  workers.map(worker => :choice("boss", [
-    Branch {
-      to: worker,
-      label: "work",
-      steps: [:message(worker, "checker", "done"), :message("checker", "boss", "ok")],
-    },
-    Branch { to: worker, label: "skip" },
-  ]))
 }
 
 fn evening(crew: Crew, line: [Text]) -> Steps {

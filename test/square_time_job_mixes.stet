@@ -3,11 +3,10 @@
 // a second and the cube takes far longer.
 import conversation { Branch, Step }
 import ./common/timing { timed }
+import ./common/workloads { Steps, checked }
 
 // About five times what the slowest mix needs.
 const time_per_pair_of_messages = 1us
-
-type Steps = List<Step<Text, Text>>
 
 // How a job is done.
 type Style =
@@ -60,11 +59,7 @@ fn work(style: Style, order: Order, jobs: Size) -> Steps {
 
 fn job(style: Style, n: Int) -> Branch<Text, Text> {
   match style {
-    :checked => Branch {
-      to: "worker {n}",
-      label: "work",
-      steps: [:message("worker {n}", "checker", "done"), :message("checker", "boss", "good")],
-    }
+    :checked => workloads.job("worker {n}", checked("worker {n}"))
     :queued => Branch {
       to: "queue",
       label: "job {n}",

@@ -1,22 +1,7 @@
 // Projects descriptions whose machines are at or far beyond the default limit on states.
 import conversation { Branch, Protocol, Rejection, Step, TooManyStates }
 import ./common/timing { timed }
-
-type Steps = List<Step<Text, Text>>
-
-// The logger hears of every reading, but not that a recheck has begun, so it has 2^readings states.
-fn recheck(readings: Size) -> Steps {
-  relays = ["ok", "bad"].map(label => Branch<Text, Text> {
-    to: "hub",
-    label,
-    steps: [:message("hub", "logger", label)],
-  })
-
-  var again: Steps = [:message("hub", "logger", "bad")]
-  again.grow_by(readings, :choice("sensor", relays))
-  branches = relays + [Branch { to: "hub", label: "recheck", steps: again }]
-  [:loop("read", [:choice("sensor", branches), :repeat("read")])]
-}
+import ./common/workloads { Steps, recheck }
 
 fn expect_logger_over(
   limit: Size,

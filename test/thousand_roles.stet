@@ -1,21 +1,15 @@
 // Projects production lines with about 1,000 roles, each of which should take a few seconds.
 import conversation { Branch, Protocol, Step }
 import ./common/timing { timed }
+import ./common/workloads { Steps, pick_a_worker, work_or_skip }
 
 const time_limit = 10s
 
-type Steps = List<Step<Text, Text>>
-
 // One of the workers makes a part, and each inspector in turn passes it on or scraps it.
 fn inspection(workers: Size, details: Size, is_bad_first: Bool) -> Steps {
-  jobs = List.filled_by(workers, n => {
-    worker: Text = "w{n + 1}"
+  job = pick_a_worker(List.filled_by(workers, n => "w{n + 1}"), worker => {
     briefing: Steps = List.filled(details, :message("boss", worker, "detail"))
-    Branch<Text, Text> {
-      to: worker,
-      label: "work",
-      steps: briefing + [:message(worker, "s1", "part")],
-    }
+    briefing + [:message(worker, "s1", "part")]
   })
 
   var line: Steps = [
@@ -38,21 +32,13 @@ fn inspection(workers: Size, details: Size, is_bad_first: Bool) -> Steps {
     line = [:choice("s{n}", verdicts)]
   }
 
-  [:loop("job", [Step.choice("boss", jobs)] + line)]
+  [:loop("job", [job] + line)]
 }
 
 // Each station in turn works or is skipped. When the line closes, an auditor writes to the checker.
 fn shift(stations: Size, is_auditor_told: Bool) -> Steps {
   names: List<Text> = List.filled_by(stations, n => "s{n + 1}")
-  var steps: Steps = names.map(station => :choice("boss", [
-    Branch {
-      to: station,
-      label: "work",
-      steps: [:message(station, "checker", "done"), :message("checker", "boss", "ok")],
-    },
-    Branch { to: station, label: "skip" },
-  ]))
-
+  var steps = work_or_skip(names)
   var closing: Steps = names.map(station => :message("boss", station, "close"))
   if is_auditor_told { closing.push(:message("boss", "auditor", "close")) }
   closing.push(:message("auditor", "checker", "audit"))

@@ -1,24 +1,11 @@
 // The limit on how many states a machine may have.
 import conversation { Branch, Malformed, Protocol, Rejection, Step, TooManyStates }
 import random
+import ../test/common/workloads { recheck }
 import ./examples { Steps, relay, turn }
 import ./helpers { printed, rejection }
 import ./parted_samples
 import ./samples
-
-// The logger hears of every reading, and `announcement` when a recheck begins.
-fn recheck(readings: Size, announcement: Text = "bad") -> Steps {
-  relays = ["ok", "bad"].map(label => Branch<Text, Text> {
-    to: "hub",
-    label,
-    steps: [:message("hub", "logger", label)],
-  })
-
-  var again: Steps = [:message("hub", "logger", announcement)]
-  again.grow_by(readings, :choice("sensor", relays))
-  branches = relays + [Branch { to: "hub", label: "recheck", steps: again }]
-  [:loop("read", [:choice("sensor", branches), :repeat("read")])]
-}
 
 fn sizes(protocol: Protocol<Text, Text>) -> List<Size> {
   protocol.roles().map(role => protocol.machine(role).states.size)
