@@ -7,9 +7,9 @@ part proofs/conflict
 
 import bitset { BitSet }
 import ./description { Message, Name }
-import ./flow { EdgeId, Flow, NodeId }
+import ./flow { EdgeId, Flow, NodeId, position_in }
 import ./machine { Event, StateId }
-import ./overtaking { bit_of, cannot_overtake, is_in, outruns }
+import ./overtaking { cannot_overtake, is_in, outruns }
 import ./runs { Run, events_of }
 import ./view { View, leads, reaches }
 
@@ -80,8 +80,9 @@ pub spec fn are_distinct<Role: Name, Label: Name>(
     and flow.edges[one].source != flow.edges[other].source
 }
 
-// Looks for a conflict among the edges that could be a role's next event.
-internal fn among<Role: Name, Label: Name>(
+// A role must know whether its next event is a send, and which sends it may make. Takes the edges
+// that could be that event.
+internal fn doubt_about_next_event<Role: Name, Label: Name>(
   flow: Flow<Role, Label>,
   role: Role,
   next_edges: [EdgeId],
@@ -322,12 +323,12 @@ fn first_overtaken<Role: Name, Label: Name>(
       continue
     }
 
-    rival = rivals.first_where(each => senders[first].has(bit_of(roles, each)))
+    rival = rivals.first_where(each => senders[first].has(position_in(roles, each)))
       else panic("the state wasn't cleared")
     if group.size == 1 { return (first, rival) }
 
     // States that share a rival tend to be cleared together.
-    bit = bit_of(roles, rival)
+    bit = position_in(roles, rival)
     alike = group.filter(id => senders[id].has(bit))
     if alike.size < group.size { group = alike } else { group.truncate(group.size / 2) }
   }
@@ -353,7 +354,7 @@ fn free_of<Role: Name>(
     result.has(id) or any rival in rivals { is_in(roles, senders[id], rival) }
   }
 
-  bits = BitSet.of(rivals.map(rival => bit_of(roles, rival)))
+  bits = BitSet.of(rivals.map(rival => position_in(roles, rival)))
   Set.of(states.filter(id => not senders[id].has_any(bits)))
 }
 
@@ -397,5 +398,5 @@ fn several_senders<Role: Name, Label: Name>(
 
   sender = flow.edges[try edges.first()].message.from
   if edges.all(edge => flow.edges[edge].message.from == sender) { return none }
-  BitSet.of(edges.map(edge => bit_of(roles, flow.edges[edge].message.from)))
+  BitSet.of(edges.map(edge => position_in(roles, flow.edges[edge].message.from)))
 }

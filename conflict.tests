@@ -48,6 +48,6 @@ test "searching states in groups finds the race that searching each in turn does
 }
 
 fn first_loser(graph: Flow<Int, Int>, roles: Set<Int>, edges: [EdgeId]) -> EdgeId? {
-  senders = BitSet.of(edges.map(edge => bit_of(roles, graph.edges[edge].message.from)))
+  senders = BitSet.of(edges.map(edge => position_in(roles, graph.edges[edge].message.from)))
   edges.first_where(edge => overtaking.find_rivals(graph, roles, edge, senders).size > 0)
 }

@@ -18,8 +18,9 @@ pub type ForkId = Size
 
 pub const start: NodeId = 0
 
-// A message has one exit, a choice has one for each branch in order, and the end has none. All the
-// exits of a node have the same sender.
+// A message's node has one exit, and a choice's has one for each branch in order, all with the same
+// sender. Three kinds of node have none: the conversation's end, a fork's node and a part's end.
+// The way on from those last two is in their Fork, though a lane gives them exits too.
 pub data Node { exits: List<EdgeId>, trail: Trail }
 
 // A Place, held from the inside out, so that the steps of a deeply nested description share what
@@ -170,6 +171,13 @@ pub fn Flow.roles(self) -> Set<Role> {
   }
 
   roles
+}
+
+// Numbers a role or a message, for code that holds those as bits or as indexes.
+internal fn position_in<Item: Name>(items: Set<Item>, item: Item) -> Size {
+  proved require items.has(item)
+
+  items.position(item) else panic("it's one of them")
 }
 
 // Returns the same graph with another message on each edge.

@@ -11,7 +11,7 @@
 part proofs/lane
 
 import ./description { Message, Name }
-import ./flow { Edge, EdgeId, Flow, Fork, ForkId, NodeId, Part, start }
+import ./flow { Edge, EdgeId, Flow, Fork, ForkId, NodeId, Part, position_in, start }
 import ./machine { Event }
 
 // In a lane, a role is its position among the roles. These two are extra, and exchange the cues.
@@ -233,10 +233,4 @@ fn earlier_nodes<Role: Name, Label: Name>(graph: Flow<Role, Label>) -> List<List
   }
 
   earlier
-}
-
-internal fn position_in<Item: Name>(items: Set<Item>, item: Item) -> Size {
-  proved require items.has(item)
-
-  items.position(item) else panic("it's one of them")
 }

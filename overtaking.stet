@@ -5,7 +5,7 @@ part proofs/overtaking
 import bitset { BitSet }
 import ./agenda { Agenda }
 import ./description { Message, Name }
-import ./flow { Edge, EdgeId, Flow, Fork, NodeId }
+import ./flow { Edge, EdgeId, Flow, Fork, NodeId, position_in }
 import ./runs { Run }
 
 // Supposes that the awaited edge's message is slow. Returns the rivals among the other senders that
@@ -32,10 +32,11 @@ internal fn find_rivals<Role: Name, Label: Name>(
   claim if flow.forks.is_empty() { outruns(flow, roles, awaited, senders, result) }
 
   var rivals = copy senders, found = List<Role>()
-  rivals.remove(bit_of(roles, flow.edges[awaited].message.from))
+  rivals.remove(position_in(roles, flow.edges[awaited].message.from))
   role = flow.edges[awaited].message.to
   first = flow.edges[awaited].target
-  var held_up = Map.of_pairs([(first, BitSet.of([bit_of(roles, role)]))]), pending = Agenda(first)
+  var held_up = Map.of_pairs([(first, BitSet.of([position_in(roles, role)]))])
+  var pending = Agenda(first)
   while pending.pop() is some(node) {
     invariant accounts_for(roles, senders, flow.edges[awaited].message.from, rivals, found)
     invariant held_up.get(first) is some(held) and every who in roles {
@@ -86,10 +87,10 @@ internal fn find_rivals<Role: Name, Label: Name>(
       }
 
       edge = flow.edges[exit]
-      sender = bit_of(roles, edge.message.from)
+      sender = position_in(roles, edge.message.from)
       var waiting = held_up[node]
       if waiting.has(sender) {
-        waiting.add(bit_of(roles, edge.message.to))
+        waiting.add(position_in(roles, edge.message.to))
       } else if edge.message.to == role and rivals.has(sender) {
         found.push(edge.message.from)
         rivals.remove(sender)
@@ -196,12 +197,6 @@ fn spread(
   for target in targets {
     if narrow(edit held_up, target, waiting, bits) { pending.add(from, target, held_up) }
   }
-}
-
-internal fn bit_of<Role: Name>(roles: Set<Role>, role: Role) -> Size {
-  proved require roles.has(role)
-
-  roles.position(role) else panic("it's one of the roles")
 }
 
 pub spec fn is_in<Role: Name>(roles: Set<Role>, bits: BitSet, role: Role) -> Bool {

@@ -1,5 +1,4 @@
-// The search for a rival, across side-by-side steps. In each, c awaits b's message "slow", and the
-// rival is a.
+// The search for a rival: examples with side-by-side steps, and then a slow model of it.
 import random
 import ./description { Branch, Step }
 import ./flow
@@ -13,11 +12,12 @@ const ack: Step<Text, Text> = :message("c", "a", "ack")
 const bye: Step<Text, Text> = :message("a", "c", "bye")
 const other: Step<Text, Text> = :message("d", "e", "other")
 
+// Whether a can overtake b's message "slow", which c awaits.
 fn is_overtaken(steps: Steps) -> Bool {
   graph = flow.build(steps)
   roles = graph.roles()
   awaited = graph.edges.find_where(edge => edge.message.label == "slow") else panic("it's there")
-  find_rivals(graph, roles, awaited, BitSet.of([bit_of(roles, "a")])) == ["a"]
+  find_rivals(graph, roles, awaited, BitSet.of([position_in(roles, "a")])) == ["a"]
 }
 
 test "a rival that's held up in one part is free in another" {
@@ -69,7 +69,7 @@ test "the order of the search doesn't change its verdict" (seed: u64) {
   roles = graph.roles()
   for awaited, edge in graph.edges {
     rivals = roles.keys().filter(role => not edge.message.involves(role) and rng.chance(0.7))
-    senders = BitSet.of(rivals.map(role => bit_of(roles, role)))
+    senders = BitSet.of(rivals.map(role => position_in(roles, role)))
     expect (find_rivals(graph, roles, awaited, senders).size > 0)
       == is_plainly_overtaken(graph, awaited, senders)
   }
@@ -79,7 +79,7 @@ test "the order of the search doesn't change its verdict" (seed: u64) {
 fn is_plainly_overtaken(graph: Flow<Int, Int>, awaited: EdgeId, rivals: BitSet) -> Bool {
   roles = graph.roles()
   role = graph.edges[awaited].message.to
-  var held_up = Map.of_pairs([(graph.edges[awaited].target, BitSet.of([bit_of(roles, role)]))])
+  var held_up = Map.of_pairs([(graph.edges[awaited].target, BitSet.of([position_in(roles, role)]))])
   loop {
     var arrivals = List<(NodeId, BitSet)>()
     for node, held in held_up {
@@ -90,11 +90,11 @@ fn is_plainly_overtaken(graph: Flow<Int, Int>, awaited: EdgeId, rivals: BitSet) 
 
       for exit in graph.nodes[node].exits {
         Edge { message, target, .. } = graph.edges[exit]
-        sender = bit_of(roles, message.from)
+        sender = position_in(roles, message.from)
         if message.to == role and rivals.has(sender) and not held.has(sender) { return true }
 
         var waiting = held
-        if held.has(sender) { waiting.add(bit_of(roles, message.to)) }
+        if held.has(sender) { waiting.add(position_in(roles, message.to)) }
         arrivals.push((target, waiting))
       }
     }

@@ -191,7 +191,10 @@ fn Found.state_at(
 
   // A view is checked even if its state is known, since its nodes may not be the first view's.
   var doubt = conflict.doubt_about_finishing(flow, role, seen)
-  if doubt is none and known is none { doubt = conflict.among(flow, role, seen.visible) }
+  if doubt is none and known is none {
+    doubt = conflict.doubt_about_next_event(flow, role, seen.visible)
+  }
+
   if doubt is some(futures) {
     fail unseen_choice.explain(flow, role, @history(arrival), futures)
   }

@@ -1,5 +1,6 @@
 // Derives a role's machine from a graph that has forks, by projecting the role's lane.
 import ./description { Name }
+import ./flow
 import ./lane { Actor, Lanes, Token }
 import ./machine { Gate, Machine, State, StateId }
 import ./projection { TooManyStates }
@@ -21,7 +22,7 @@ internal fn machine_for<Role: Name, Label: Name>(
   claim if succeeds { result.states.size <= max_states }
   claim if succeeds { result.role == role and result.is_among(lanes.roles) }
 
-  actor = lane.position_in(lanes.roles, role)
+  actor = flow.position_in(lanes.roles, role)
   own = lanes.of(actor)
   with_cues = projection.machine_for(own, lanes.actors, actor, max_states) catch e {
     match e {
@@ -46,7 +47,7 @@ internal fn machine_for<Role: Name, Label: Name>(
       gates[id] = gate
       states.push(Map())
     } else {
-      states.push(events_of(lanes, role, state))
+      states.push(decoded_state(lanes, role, state))
     }
   }
 
@@ -62,7 +63,8 @@ fn gate_of(state: State<Actor, Token>) -> Gate? {
   }
 }
 
-fn events_of<Role: Name, Label: Name>(
+// Returns the state with the description's roles and labels in place of the lane's numbers.
+fn decoded_state<Role: Name, Label: Name>(
   lanes: Lanes<Role, Label>,
   role: Role,
   state: State<Actor, Token>,

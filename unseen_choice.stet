@@ -150,37 +150,40 @@ internal fn explain<Role: Name, Label: Name>(
   one = paths.path_to(flow, proof_only(role), proof_only(history), conflict.0)
   other = paths.path_to(flow, proof_only(role), proof_only(history), conflict.1)
 
-  // Neither path is the start of the other, or the two futures wouldn't conflict.
+  // `parting` is the index at which the paths part. Neither is the start of the other, or the two
+  // futures wouldn't conflict.
   proof paths_part(flow, role, history, conflict, one, other)
-  var fork: Size = 0
-  while one[fork] == other[fork] {
-    invariant fork < one.size and fork < other.size and one[..fork] == other[..fork]
-    decreases one.size - fork
+  var parting: Size = 0
+  while one[parting] == other[parting] {
+    invariant parting < one.size and parting < other.size and one[..parting] == other[..parting]
+    decreases one.size - parting
 
-    prove one[..fork + 1] == other[..fork + 1]
-    fork += 1
+    prove one[..parting + 1] == other[..parting + 1]
+    parting += 1
   }
 
-  a = alternative(flow, role, one, fork, conflict.0)
-  b = alternative(flow, role, other, fork, conflict.1)
+  a = alternative(flow, role, one, parting, conflict.0)
+  b = alternative(flow, role, other, parting, conflict.1)
   chooser = a.opening.from
-  place = flow.nodes[flow.edges[one[fork]].source].trail.place()
+  place = flow.nodes[flow.edges[one[parting]].source].trail.place()
   spec (side, other_side) = (a, b)
   (first, second) = if a.branch < b.branch { (a, b) } else { (b, a) }
   unseen = UnseenChoice { role, chooser, place, first, second }
   prove every description: Description<Role, Label> {
     if flow.has_runs_of(description.steps) { unseen.is_true_of(description.steps) }
   } by {
-    alternative_is_true(description.steps, flow, role, history, conflict.0, one, fork, side)
-    alternative_is_true(description.steps, flow, role, history, conflict.1, other, fork, other_side)
-    common = Run { messages: messages(flow, one[..fork]) }
-    prove common.messages == messages(flow, other[..fork])
+    alternative_is_true(description.steps, flow, role, history, conflict.0, one, parting, side)
+    alternative_is_true(
+      description.steps, flow, role, history, conflict.1, other, parting, other_side,
+    )
+    common = Run { messages: messages(flow, one[..parting]) }
+    prove common.messages == messages(flow, other[..parting])
     prove side.opens_after(description.steps, role, common.messages)
       and other_side.opens_after(description.steps, role, common.messages)
-    prove flow.edges[one[fork]].source == flow.edges[other[fork]].source
+    prove flow.edges[one[parting]].source == flow.edges[other[parting]].source
   }
 
-  proof choice_is_anothers(flow, role, history, conflict, one, other, fork, side, other_side)
+  proof choice_is_anothers(flow, role, history, conflict, one, other, parting, side, other_side)
   prove unseen.is_found_in(flow)
   unseen
 }
@@ -189,13 +192,14 @@ fn alternative<Role: Name, Label: Name>(
   flow: Flow<Role, Label>,
   role: Role,
   path: [EdgeId],
-  fork: Size,
+  parting: Size,
   future: Future,
 ) -> Alternative<Role, Label> {
-  claim result.describes(flow, role, path, fork, future)
+  claim result.describes(flow, role, path, parting, future)
 
-  opening = flow.edges[path[fork]]
-  branch = flow.nodes[opening.source].exits.find(path[fork]) else panic("an edge exits its source")
+  opening = flow.edges[path[parting]]
+  branch =
+    flow.nodes[opening.source].exits.find(path[parting]) else panic("an edge exits its source")
   var run = path.map(edge => flow.edges[edge].message)
   next = match future {
     :event_at(_) => view.event_of(role, run.pop() else panic("the path ends with the event"))

@@ -302,22 +302,22 @@ proof fn choice_is_anothers<Role: Name, Label: Name>(
   conflict: Conflict,
   one: [EdgeId],
   other: [EdgeId],
-  fork: Size,
+  parting: Size,
   side: Alternative<Role, Label>,
   other_side: Alternative<Role, Label>,
 ) {
   require can_explain(flow, role, history, conflict)
   require is_path_to(flow, role, history, conflict.0, one),
     is_path_to(flow, role, history, conflict.1, other)
-  require side.describes(flow, role, one, fork, conflict.0),
-    other_side.describes(flow, role, other, fork, conflict.1)
-  require one[..fork] == other[..fork], one[fork] != other[fork]
+  require side.describes(flow, role, one, parting, conflict.0),
+    other_side.describes(flow, role, other, parting, conflict.1)
+  require one[..parting] == other[..parting], one[parting] != other[parting]
   claim side.is_found_in(flow, role) and other_side.is_found_in(flow, role)
   claim side.opening != other_side.opening and side.opening.from == other_side.opening.from
   claim side.opening.from != role
 
-  own_opening_is_seen(flow, role, history, conflict.0, one, fork)
-  own_opening_is_seen(flow, role, history, conflict.1, other, fork)
+  own_opening_is_seen(flow, role, history, conflict.0, one, parting)
+  own_opening_is_seen(flow, role, history, conflict.1, other, parting)
 }
 
 proof fn own_opening_is_seen<Role: Name, Label: Name>(
@@ -326,22 +326,29 @@ proof fn own_opening_is_seen<Role: Name, Label: Name>(
   history: [Event<Role, Label>],
   future: Future,
   path: [EdgeId],
-  fork: Size,
+  parting: Size,
 ) {
-  require is_path_to(flow, role, history, future, path), fork < path.size
+  require is_path_to(flow, role, history, future, path), parting < path.size
 
-  spec seen = events_of(role, messages(flow, path[..fork])).size
-  spec opening = flow.edges[path[fork]].message
+  spec seen = events_of(role, messages(flow, path[..parting])).size
+  spec opening = flow.edges[path[parting]].message
   claim if opening.from == role {
     history.get(seen) == :send(opening.to, opening.label)
-      or (seen == history.size and future == :event_at(path[fork]))
+      or (seen == history.size and future == :event_at(path[parting]))
   }
 
   run = before_future(path, future)
-  if fork < run.size {
-    prove messages(flow, path[..fork + 1]) == messages(flow, path[..fork]) + [opening]
-    prove messages(flow, run) == messages(flow, path[..fork + 1]) + messages(flow, run[fork + 1..])
-    view.joins(flow, role, start, messages(flow, path[..fork + 1]), messages(flow, run[fork + 1..]))
+  if parting < run.size {
+    prove messages(flow, path[..parting + 1]) == messages(flow, path[..parting]) + [opening]
+    prove messages(flow, run)
+      == messages(flow, path[..parting + 1]) + messages(flow, run[parting + 1..])
+    view.joins(
+      flow,
+      role,
+      start,
+      messages(flow, path[..parting + 1]),
+      messages(flow, run[parting + 1..]),
+    )
   }
 }
 
@@ -371,12 +378,12 @@ spec fn Alternative.describes<Role: Name, Label: Name>(
   flow: Flow<Role, Label>,
   role: Role,
   path: [EdgeId],
-  fork: Size,
+  parting: Size,
   future: Future,
 ) -> Bool {
   (every id in path { id < flow.edges.size })
-    and fork < path.size
-    and @opening == flow.edges[path[fork]].message
+    and parting < path.size
+    and @opening == flow.edges[path[parting]].message
     and @run == messages(flow, before_future(path, future))
     and if future is :event_at(_) {
       @next == view.event_of(role, flow.edges[path[path.size - 1]].message)
@@ -392,18 +399,18 @@ proof fn alternative_is_true<Role: Name, Label: Name>(
   history: [Event<Role, Label>],
   future: Future,
   path: [EdgeId],
-  fork: Size,
+  parting: Size,
   side: Alternative<Role, Label>,
 ) {
   require flow.has_runs_of(steps),
     can_follow(flow, role, history, future),
     is_path_to(flow, role, history, future, path)
-  require side.describes(flow, role, path, fork, future)
+  require side.describes(flow, role, path, parting, future)
   claim side.is_true_of(steps, role) and events_of(role, side.run) == history
-  claim side.opens_after(steps, role, messages(flow, path[..fork]))
+  claim side.opens_after(steps, role, messages(flow, path[..parting]))
 
-  common = messages(flow, path[..fork])
-  linked_path_leads(flow, path, fork)
+  common = messages(flow, path[..parting])
+  linked_path_leads(flow, path, parting)
   prove runs.allows(steps, (Run { messages: side.run }).messages)
   prove runs.allows(steps, (Run { messages: common + [side.opening] }).messages)
   if future is :event_at(edge) {

@@ -39,9 +39,9 @@ fn fire_and_forget(count: Size) -> Steps {
 }
 
 // Choices in a row, which allow 2^count runs. A third role only hears that they're over.
-fn forks(count: Size) -> Steps {
-  fork: Step<Int, Int> = :choice(0, [Branch { to: 1, label: 0 }, Branch { to: 1, label: 1 }])
-  List.filled(count, fork) + [:message(1, 2, 0)]
+fn choices_in_a_row(count: Size) -> Steps {
+  choice: Step<Int, Int> = :choice(0, [Branch { to: 1, label: 0 }, Branch { to: 1, label: 1 }])
+  List.filled(count, choice) + [:message(1, 2, 0)]
 }
 
 // Each choice is inside a branch of the one before.
@@ -90,7 +90,7 @@ fn main() {
   expect_states("1,000 roles", ring(1_000), role: 0, states: 2)
   expect_states("1,000 branches", wide(1_000), role: 2, states: 1)
   expect_states("1,500 requests with no reply", fire_and_forget(1_500), role: 0, states: 1)
-  expect_states("10,000 choices in a row", forks(10_000), role: 2, states: 2)
+  expect_states("10,000 choices in a row", choices_in_a_row(10_000), role: 2, states: 2)
   expect_states("10,000 nested choices", deep(10_000), role: 1, states: 10_001)
   expect_states("300 workers", farm(300), role: "checker", states: 2)
   expect_states("600 stations", assembly_line(600), role: "checker", states: 1_202)

@@ -86,14 +86,17 @@ fn expect_true_account(steps: Steps, unseen: UnseenChoice<Int, Int>) {
   expect events_of(role, first.run) == events_of(role, second.run)
   expect first.next != second.next
 
-  var fork = 0
-  while fork < first.run.size and first.run.get(fork) == second.run.get(fork) { fork += 1 }
+  var parting = 0
+  while parting < first.run.size and first.run.get(parting) == second.run.get(parting) {
+    parting += 1
+  }
+
   for side in [first, second] {
     branch = branches[side.branch]
     expect side.opening == Message { from: chooser, to: branch.to, label: branch.label }
 
     // An opening that's addressed to the role may be the very event that it's in doubt about.
-    if side.run.get(fork) is some(message) {
+    if side.run.get(parting) is some(message) {
       expect message == side.opening
     } else {
       expect side.next == :receive(chooser, branch.label) and branch.to == role
