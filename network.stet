@@ -7,7 +7,7 @@ import ./conversation { Protocol }
 import ./description { Message, Name, Step }
 import ./flow { Edge, Flow, start }
 import ./machine { Event }
-import ./overtaking { cannot_overtake, overtakes, waits_for }
+import ./race/overtaking { cannot_overtake, overtakes, waits_for }
 import ./runs { Run, events_of }
 import ./view
 

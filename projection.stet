@@ -7,6 +7,7 @@ import ./conflict
 import ./description { Message, Name }
 import ./flow { Edge, EdgeId, Flow, NodeId, start }
 import ./machine { Event, Machine, State, StateId, state_after }
+import ./race/race
 import ./runs { Run, events_of }
 import ./unseen_choice { UnseenChoice }
 import ./view { View, leads }
@@ -61,7 +62,7 @@ internal fn machine_for<Role: Name, Label: Name>(
     states.push(found.transitions(flow, role, states.size))
   }
 
-  if conflict.find_race(flow, roles, found.next_edges.keys()) is some((id, futures)) {
+  if race.find_race(flow, roles, found.next_edges.keys()) is some((id, futures)) {
     fail unseen_choice.explain(flow, role, found.history(found.arrivals[id]), futures)
   }
 

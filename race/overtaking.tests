@@ -1,9 +1,9 @@
 // The search for a rival: examples with side-by-side steps, and then a slow model of it.
 import random
-import ./description { Branch, Step }
-import ./flow
-import ./tests/parted_samples
-import ./tests/samples
+import ../description { Branch, Step }
+import ../flow
+import ../tests/parted_samples
+import ../tests/samples
 
 type Steps = List<Step<Text, Text>>
 

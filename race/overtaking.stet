@@ -4,9 +4,9 @@ part proofs/overtaking
 
 import bitset { BitSet }
 import ./agenda { Agenda }
-import ./description { Message, Name }
-import ./flow { Edge, EdgeId, Flow, Fork, NodeId, position_in }
-import ./runs { Run }
+import ../description { Message, Name }
+import ../flow { Edge, EdgeId, Flow, Fork, NodeId, position_in }
+import ../runs { Run }
 
 // Supposes that the awaited edge's message is slow. Returns the rivals among the other senders that
 // could send to the same role in the meantime.

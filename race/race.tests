@@ -1,6 +1,6 @@
 import random { Rng }
-import ./description { Branch, Step }
-import ./flow
+import ../description { Branch, Step }
+import ../flow
 
 type Steps = List<Step<Int, Int>>
 

@@ -4,7 +4,7 @@
 // or each loop. So the search goes in rounds, and visits a node at most once in each. Whatever it
 // learns of a node after that is passed on all together, in the next round.
 import bitset { BitSet }
-import ./flow { NodeId }
+import ../flow { NodeId }
 
 pub type Agenda {
   this_round: Round = Round {},
