@@ -56,9 +56,8 @@ pub spec fn Agenda.entries(self) -> Int { @this_round.entries() + @next_round.en
 
 spec fn Round.entries(self) -> Int { @ahead.size + @repeats.size }
 
-// Adds a node that the search has come to from another. `held_up` has who is held up at each.
-internal fn Agenda.add(edit self, from: NodeId, node: NodeId, held_up: Map<NodeId, BitSet>) {
-  proved require held_up.has(node)
+// Adds a node that the search has come to from another. `held` is who is held up there.
+internal fn Agenda.add(edit self, from: NodeId, node: NodeId, held: BitSet) {
   claim never panics
   claim terminates
   claim every other: NodeId { @has(other) == (other == node or (old self).has(other)) }
@@ -69,7 +68,7 @@ internal fn Agenda.add(edit self, from: NodeId, node: NodeId, held_up: Map<NodeI
   if from < node {
     round.ahead.push(node, is_earlier)
   } else if @is_first_round and not is_late {
-    round.repeats.push(Repeat { node, held: held_up[node].count() }, is_repeated_sooner)
+    round.repeats.push(Repeat { node, held: held.count() }, is_repeated_sooner)
   } else {
     // After the first round, going by the counts can take a round for each nested loop.
     round.repeats.push(Repeat { node }, is_repeated_sooner)
@@ -101,21 +100,4 @@ internal fn Agenda.pop(edit self) -> NodeId? {
       @visited.clear()
     }
   }
-}
-
-// Returns the node that's next, if it's one that was reached by going forward.
-internal fn Agenda.next_ahead(edit self) -> NodeId? {
-  claim never panics
-  claim terminates
-  claim @entries() <= (old self).entries()
-  claim every node: NodeId { @has(node) == (old self).has(node) }
-
-  while @this_round.ahead.peek() is some(node) {
-    decreases @this_round.ahead.size
-
-    if not @visited.has(node) { return node }
-    _ = @this_round.ahead.pop(is_earlier)
-  }
-
-  none
 }

@@ -12,7 +12,7 @@ test "a round goes forward, then back to the fewest held up or the inner loop, a
   held_up = held([(1, 2), (2, 1), (3, 2), (5, 1), (7, 1), (8, 1)])
   var agenda = Agenda(5)
   expect agenda.pop() == 5
-  for node in [5, 1, 8, 2, 7, 3, 8, 5, 1] { agenda.add(from: 6, node, held_up) }
+  for node in [5, 1, 8, 2, 7, 3, 8, 5, 1] { agenda.add(from: 6, node, held_up[node]) }
 
   // Node 5 has had its visit, so it waits for the next round.
   expect drained(edit agenda) == [7, 8, 2, 3, 1, 5]

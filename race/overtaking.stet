@@ -5,7 +5,7 @@ part proofs/overtaking
 import bitset { BitSet }
 import ./agenda { Agenda }
 import ../description { Message, Name }
-import ../flow { Edge, EdgeId, Flow, Fork, NodeId, position_in }
+import ../flow { Edge, EdgeId, Flow, Fork, ForkId, NodeId, position_in }
 import ../runs { Run }
 
 // Supposes that the awaited edge's message is slow. Returns the rivals among the other senders that
@@ -14,8 +14,6 @@ import ../runs { Run }
 // Until the role reads that message it sends nothing, which holds up whoever waits for it, and so
 // on. Where branches join, a role only counts as held up if it is in all of them. That may find a
 // rival that no single run has, but tracking each run would take exponential time.
-//
-// A set of roles is copied at every step, so it's held as the bits of their positions in `roles`.
 internal fn find_rivals<Role: Name, Label: Name>(
   flow: Flow<Role, Label>,
   roles: Set<Role>,
@@ -31,172 +29,212 @@ internal fn find_rivals<Role: Name, Label: Name>(
 
   claim if flow.forks.is_empty() { outruns(flow, roles, awaited, senders, result) }
 
-  var rivals = copy senders, found = List<Role>()
-  rivals.remove(position_in(roles, flow.edges[awaited].message.from))
-  role = flow.edges[awaited].message.to
-  first = flow.edges[awaited].target
-  var held_up = Map.of_pairs([(first, BitSet.of([position_in(roles, role)]))])
-  var pending = Agenda(first)
-  while pending.pop() is some(node) {
-    invariant accounts_for(roles, senders, flow.edges[awaited].message.from, rivals, found)
-    invariant held_up.get(first) is some(held) and every who in roles {
-      if is_in(roles, held, who) { who == role }
-    }
-
-    invariant flow.forks.size > 0 or every edge in flow.edges {
-      pending.has(edge.source) or is_handled(roles, held_up, role, rivals, edge)
-    }
+  var search = Search(flow, roles, awaited, senders), previous: Visit = :messages
+  while search.pending.pop() is some(node) {
+    invariant search.is_sound(flow.nodes.size, roles.size)
+    invariant search.is_for(flow, roles, awaited, senders)
+    invariant flow.forks.size > 0 or every edge in flow.edges { search.is_on_track(roles, edge) }
 
     // A node is only queued if it's new, or if fewer roles are held up there.
-    invariant every id, held in held_up { id < flow.nodes.size and is_below(held, roles.size) }
-    invariant every id: NodeId { not pending.has(id) or held_up.has(id) }
-    decreases (flow.nodes.size - held_up.size, total_held(held_up, roles.size) + pending.entries())
+    decreases (flow.nodes.size - search.held_up.size, search.work(roles.size))
 
-    if flow.fork_at.get(node) is some(id) {
-      fork = flow.forks[id]
+    visit = visit_for(flow, node)
+    match visit {
+      :messages => search.follow_messages(flow, roles, node)
+      :split(id) => search.enter_parts(
+        flow.forks[id],
+        node,
+        proof_only(flow.nodes.size),
+        proof_only(roles.size),
+      )
 
-      // The ends of a fork's parts come off together, and they only need joining once.
-      if node != fork.node and pending.next_ahead() is some(next) and flow.fork_at.get(next) == id {
-        continue
-      }
-
-      (targets, waiting) = past_fork(fork, node, held_up, awaited) else continue
-      if waiting.has_all(rivals) { continue }
-      spread(edit held_up, edit pending, node, targets, waiting, proof_only(roles.size))
-      proof flow.has_few_nodes(held_up.keys())
-      continue
-    }
-
-    spec reached = held_up.size
-    spec work = total_held(held_up, roles.size) + pending.entries()
-    for at, exit in flow.nodes[node].exits {
-      invariant held_up.has(node)
-      invariant accounts_for(roles, senders, flow.edges[awaited].message.from, rivals, found)
-      invariant every id, held in held_up { id < flow.nodes.size and is_below(held, roles.size) }
-      invariant every id: NodeId { not pending.has(id) or held_up.has(id) }
-      invariant held_up.size > reached
-        or (held_up.size == reached and total_held(held_up, roles.size) + pending.entries() <= work)
-      invariant held_up.get(first) is some(held) and every who in roles {
-        if is_in(roles, held, who) { who == role }
-      }
-
-      invariant flow.forks.size > 0 or every id, edge in flow.edges {
-        pending.has(edge.source)
-          or flow.nodes[node].exits[at..].has(id)
-          or is_handled(roles, held_up, role, rivals, edge)
-      }
-
-      edge = flow.edges[exit]
-      sender = position_in(roles, edge.message.from)
-      var waiting = held_up[node]
-      if waiting.has(sender) {
-        waiting.add(position_in(roles, edge.message.to))
-      } else if edge.message.to == role and rivals.has(sender) {
-        found.push(edge.message.from)
-        rivals.remove(sender)
-      }
-
-      prove are_held(roles, waiting, held_up[node], edge.message)
-      if waiting.has_all(rivals) {
-        prove is_handled(roles, held_up, role, rivals, edge)
-        continue
-      }
-
-      spec before = held_up
-      if narrow(edit held_up, edge.target, waiting, proof_only(roles.size)) {
-        pending.add(node, edge.target, held_up)
-      }
-
-      prove pending.has(node) or is_handled(roles, held_up, role, rivals, edge) by {
-        prove are_held(roles, held_up[edge.target], before[node], edge.message)
-      }
-
-      prove every other in flow.edges {
-        if is_handled(roles, before, role, rivals, other) and not pending.has(other.source) {
-          is_handled(roles, held_up, role, rivals, other)
-        }
-      } by {
-        stays_handled(roles, before, held_up, role, rivals, other)
+      // The ends of a fork's parts come off the agenda together, and they only need joining once.
+      :join(id) => if visit != previous {
+        search.join_parts(flow.forks[id], node, proof_only(flow.nodes.size), proof_only(roles.size))
       }
     }
 
-    proof flow.has_few_nodes(held_up.keys())
+    previous = visit
+    proof flow.has_few_nodes(search.held_up.keys())
   }
 
-  prove every rival in roles {
-    if flow.forks.is_empty() and is_in(roles, rivals, rival) {
-      cannot_overtake(flow, flow.edges[awaited], rival)
-    }
-  } by {
-    prove every run: Run<Role, Label> {
-      flow.after(first, run.messages) is none or not overtakes(role, rival, run.messages)
-    } by {
-      search_covers_run(flow, roles, held_up, role, rivals, first, rival, run.messages)
-    }
-  }
-
-  found
+  proof search_misses_nobody(flow, roles, awaited, senders, search)
+  take search.found
 }
 
-// Returns where the search goes from a fork's node or a part's end, and who is held up there.
-//
-// Being held up in one part doesn't hold a role up in the others, but it does in the later steps.
-fn past_fork(
+// What the search has to do at a node.
+type Visit = messages | split(ForkId) | join(ForkId)
+
+fn visit_for<Role: Name, Label: Name>(flow: Flow<Role, Label>, node: NodeId) -> Visit {
+  id = flow.fork_at.get(node) else return :messages
+  fork = flow.forks[id]
+  if node == fork.node and fork.parts.size > 0 { :split(id) } else { :join(id) }
+}
+
+// A set of roles is copied at every step, so it's held as the bits of their positions in `roles`.
+type Search<Role: Name> {
+  awaited: EdgeId,
+  receiver: Role,
+
+  // The other senders that haven't overtaken so far, and those that have.
+  rivals: BitSet,
+  found: List<Role> = [],
+
+  // For each node that has been reached, who is held up there by every way that has been tried.
+  held_up: Map<NodeId, BitSet>,
+  pending: Agenda,
+}
+
+fn Search.new<Role: Name, Label: Name>(
+  flow: Flow<Role, Label>,
+  roles: Set<Role>,
+  awaited: EdgeId,
+  senders: BitSet,
+) -> Search<Role> {
+  proved require awaited < flow.edges.size and flow.is_among(roles)
+
+  Edge { message, target, .. } = flow.edges[awaited]
+  var rivals = copy senders
+  rivals.remove(position_in(roles, message.from))
+  held_up = Map.of_pairs([(target, BitSet.of([position_in(roles, message.to)]))])
+  Search { awaited, receiver: message.to, rivals, held_up, pending: Agenda(target) }
+}
+
+// A sender that's held up holds up whoever it writes to. A rival that isn't, and that writes to the
+// receiver, overtakes.
+fn Search.follow_messages<Role: Name, Label: Name>(
+  edit self,
+  flow: Flow<Role, Label>,
+  roles: Set<Role>,
+  node: NodeId,
+) {
+  proved require flow.is_among(roles) and @is_sound(flow.nodes.size, roles.size)
+  proved require @held_up.has(node)
+  claim never panics
+  claim terminates
+  claim @is_sound(flow.nodes.size, roles.size) and @continues(old self, roles.size)
+  claim @has_senders_of(old self, roles)
+  claim every edge in flow.edges {
+    if edge.source == node or (old self).is_on_track(roles, edge) { @is_on_track(roles, edge) }
+  }
+
+  for at, exit in flow.nodes[node].exits {
+    invariant @is_sound(flow.nodes.size, roles.size) and @continues(old self, roles.size)
+    invariant @has_senders_of(old self, roles)
+    invariant every id, edge in flow.edges {
+      if flow.nodes[node].exits[..at].has(id) or (old self).is_on_track(roles, edge) {
+        @is_on_track(roles, edge)
+      }
+    }
+
+    edge = flow.edges[exit]
+    sender = position_in(roles, edge.message.from)
+    var held = @held_up[node]
+    if held.has(sender) {
+      held.add(position_in(roles, edge.message.to))
+    } else if edge.message.to == @receiver and @rivals.has(sender) {
+      @found.push(edge.message.from)
+      @rivals.remove(sender)
+    }
+
+    spec before = self
+    spec sent = held
+    prove are_held(roles, held, @held_up[node], edge.message)
+    @reach(node, edge.target, held, proof_only(flow.nodes.size), proof_only(roles.size))
+    prove @is_on_track(roles, edge)
+    prove every other in flow.edges {
+      if before.is_on_track(roles, other) { @is_on_track(roles, other) }
+    } by {
+      stays_on_track(roles, before, self, other)
+    }
+  }
+}
+
+// Each part begins with just those who were held up before the step, since being held up in one
+// part doesn't hold a role up in the others.
+fn Search.enter_parts(
+  edit self,
   fork: Fork,
   node: NodeId,
-  held_up: Map<NodeId, BitSet>,
-  awaited: EdgeId,
-) -> (List<NodeId>, BitSet)? {
-  proved require held_up.has(node)
-  claim if result is some((targets, waiting)) {
-    (every target in targets {
-      fork.next == target or any each in fork.parts { each.first == target }
-    })
-      and every bit: Int {
-        if waiting.has(bit) {
-          any _, held in held_up { held.has(bit) }
-        }
-      }
-  }
-
-  var waiting = held_up[node]
-  if node == fork.node and fork.parts.size > 0 {
-    return (fork.parts.map(each => each.first), waiting)
-  }
-
-  next = try fork.next
-
-  // The parts beside the awaited message's own don't wait for it, so they hold nobody up.
-  if fork.parts.first_where(each => each.edges.has(awaited)) is some(own) {
-    return ([next], try held_up.get(own.end))
-  }
-
-  // If the search stopped short of a part's end, that part holds up every rival.
-  for each in fork.parts { waiting.add_all(try held_up.get(each.end)) }
-
-  ([next], waiting)
-}
-
-fn spread(
-  edit held_up: Map<NodeId, BitSet>,
-  edit pending: Agenda,
-  from: NodeId,
-  targets: [NodeId],
-  waiting: BitSet,
+  nodes: ProofOnly<Size>,
   bits: ProofOnly<Size>,
 ) {
-  proved require is_below(waiting, bits) and every _, held in held_up { is_below(held, bits) }
-  proved require every id: NodeId { not pending.has(id) or held_up.has(id) }
+  proved require @is_sound(nodes, bits) and @held_up.has(node) and fork.is_within(nodes)
+  claim @is_sound(nodes, bits) and @continues(old self, bits)
 
-  spec work = total_held(old held_up, bits) + (old pending).entries()
-  claim has_spread(held_up, old held_up, targets)
-  claim every id: NodeId { not pending.has(id) or held_up.has(id) }
-  claim every _, held in held_up { is_below(held, bits) }
-  claim held_up.size > old held_up.size or total_held(held_up, bits) + pending.entries() <= work
+  held = copy @held_up[node]
+  for each in fork.parts {
+    invariant @is_sound(nodes, bits) and @continues(old self, bits)
 
-  for target in targets {
-    if narrow(edit held_up, target, waiting, bits) { pending.add(from, target, held_up) }
+    @reach(node, each.first, held, nodes, bits)
   }
+}
+
+// Whoever is held up in any part is held up in the later steps.
+fn Search.join_parts(
+  edit self,
+  fork: Fork,
+  node: NodeId,
+  nodes: ProofOnly<Size>,
+  bits: ProofOnly<Size>,
+) {
+  proved require @is_sound(nodes, bits) and @held_up.has(node) and fork.is_within(nodes)
+  claim @is_sound(nodes, bits) and @continues(old self, bits)
+
+  next = fork.next else return
+  held = @held_after(fork, node, bits) else return
+  @reach(node, next, held, nodes, bits)
+}
+
+// Returns none if the search hasn't come to an end that it needs. If it never does, that part holds
+// up every rival.
+fn Search.held_after(self, fork: Fork, node: NodeId, bits: ProofOnly<Size>) -> BitSet? {
+  proved require @held_up.has(node) and every _, held in @held_up { is_below(held, bits) }
+  claim if result is some(held) { is_below(held, bits) }
+
+  // The parts beside the awaited message's own don't wait for it, so they hold nobody up.
+  if fork.parts.first_where(each => each.edges.has(@awaited)) is some(own) {
+    return try @held_up.get(own.end)
+  }
+
+  var held = @held_up[node]
+  for each in fork.parts { held.add_all(try @held_up.get(each.end)) }
+  held
+}
+
+// Records one way of reaching a node, on which these roles are held up. If that tells the search
+// something new, the node needs a visit. It's inline because it runs for every edge.
+inline fn Search.reach(
+  edit self,
+  from: NodeId,
+  node: NodeId,
+  take held: BitSet,
+  nodes: ProofOnly<Size>,
+  bits: ProofOnly<Size>,
+) {
+  proved require @is_sound(nodes, bits) and node < nodes and is_below(held, bits)
+  claim never panics
+  claim terminates
+  claim @is_sound(nodes, bits) and @continues(old self, bits) and @requeues_changes(old self)
+  claim is_within(@rivals, old held)
+    or (@held_up.get(node) is some(known) and is_within(known, old held))
+
+  // A role that's held up stays so, so once every rival is, none can overtake by this way. Dropping
+  // it does more than save time. Where it joins another way, it could make a role seem free that's
+  // held up on that one, and so find a race that no run has.
+  if held.has_all(@rivals) { return }
+
+  edit known = @held_up.get(node) else {
+    @pending.add(from, node, held)
+    @held_up[node] = held
+    return
+  }
+
+  if held.has_all(known) { return }
+  spec before = known
+  known.retain_all(held)
+  proof fewer_bits(known, before, bits)
+  @pending.add(from, node, known)
 }
 
 pub spec fn is_in<Role: Name>(roles: Set<Role>, bits: BitSet, role: Role) -> Bool {
@@ -253,40 +291,4 @@ pub spec fn waits_for<Role: Name, Label: Name>(
   last = run.last() else return who == role
   earlier = run[..run.size - 1]
   waits_for(role, who, earlier) or (last.to == who and waits_for(role, last.from, earlier))
-}
-
-// Records one way of reaching a node, and returns whether that changed what's known of it.
-fn narrow(
-  edit held_up: Map<NodeId, BitSet>,
-  node: NodeId,
-  take waiting: BitSet,
-  bits: ProofOnly<Size>,
-) -> Bool {
-  proved require every _, held in held_up { is_below(held, bits) }
-  proved require is_below(waiting, bits)
-  claim every _, held in held_up { is_below(held, bits) }
-  claim has_spread(held_up, old held_up, [node])
-  claim held_up.size == old held_up.size + if (old held_up).has(node) { 0 } else { 1 }
-  claim if (old held_up).has(node) {
-    total_held(held_up, bits) + (if result { 1 } else { 0 }) <= total_held(old held_up, bits)
-  }
-
-  claim result or (old held_up).has(node)
-  claim held_up.get(node) is some(known) and is_within(known, waiting)
-  claim if (old held_up).get(node) is some(known) { is_within(held_up[node], known) }
-  claim result or identical(held_up, old held_up)
-  claim every other: NodeId {
-    other == node or identical(held_up.get(other), (old held_up).get(other))
-  }
-
-  edit known = held_up.get(node) else {
-    held_up[node] = waiting
-    return true
-  }
-
-  if waiting.has_all(known) { return false }
-  spec before = known
-  known.retain_all(waiting)
-  proof fewer_bits(known, before, bits)
-  true
 }

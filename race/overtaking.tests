@@ -84,7 +84,8 @@ fn is_plainly_overtaken(graph: Flow<Int, Int>, awaited: EdgeId, rivals: BitSet) 
     var arrivals = List<(NodeId, BitSet)>()
     for node, held in held_up {
       if graph.fork_at.get(node) is some(id) {
-        (targets, waiting) = past_fork(graph.forks[id], node, held_up, awaited) else continue
+        (targets, waiting) =
+          plainly_past_fork(graph.forks[id], node, held_up, awaited) else continue
         for target in targets { arrivals.push((target, waiting)) }
       }
 
@@ -106,4 +107,25 @@ fn is_plainly_overtaken(graph: Flow<Int, Int>, awaited: EdgeId, rivals: BitSet) 
 
     if held_up.map((_, held) => held.count()) == before { return false }
   }
+}
+
+// Returns where a fork's node or a part's end leads, and who is held up there.
+fn plainly_past_fork(
+  fork: Fork,
+  node: NodeId,
+  held_up: Map<NodeId, BitSet>,
+  awaited: EdgeId,
+) -> (List<NodeId>, BitSet)? {
+  var waiting = held_up[node]
+  if node == fork.node and fork.parts.size > 0 {
+    return (fork.parts.map(own => own.first), waiting)
+  }
+
+  next = try fork.next
+  if fork.parts.first_where(own => own.edges.has(awaited)) is some(own) {
+    return ([next], try held_up.get(own.end))
+  }
+
+  for own in fork.parts { waiting.add_all(try held_up.get(own.end)) }
+  ([next], waiting)
 }
