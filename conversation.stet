@@ -145,15 +145,17 @@ pub fn project<Role: Name, Label: Name>(
 
   graph = flow.build(steps) catch e { fail :malformed(e) }
   roles = graph.roles()
-  if graph.forks.size > 0 { return project_lanes(graph, roles, max_states) }
 
-  machines = roles.map(
-    role => Frozen.of(projection.machine_for(graph, roles, role, max_states))
-  ) catch e {
+  // Only a graph that has forks needs lanes.
+  lanes = if graph.forks.is_empty() { none } else { Lanes(graph, roles) }
+  machines = roles.map(role => Frozen.of(match lanes {
+    none => projection.machine_for(graph, roles, role, max_states)
+    some(all) => side_by_side.machine_for(all, role, max_states)
+  })) catch e {
     match e {
       unseen_choice.UnseenChoice(unseen) => {
         // What's true of the graph's runs is true of the description's.
-        proof unseen_choice.is_true_of_description(unseen, graph, steps)
+        proof if lanes is none { unseen_choice.is_true_of_description(unseen, graph, steps) }
         fail :unseen_choice(unseen)
       }
       projection.TooManyStates(excess) => fail :too_many_states(excess)
@@ -161,46 +163,8 @@ pub fn project<Role: Name, Label: Name>(
   }
 
   protocol = Protocol { roles_in_order: roles, machines }
-
-  // Every machine follows the graph, and every role has one.
-  prove every own in protocol.machines { projection.follows_every_run(graph, own.role, own.states) }
-  prove every role in protocol.roles_in_order { protocol.machine_of(role) is not none }
-
-  // The lemmas below all start from this.
-  prove protocol.is_projection_of(graph)
-  prove every run: Run<Role, Label> {
-    every role: Role {
-      if runs.allows(steps, run.messages) { protocol.accepts(role, events_of(role, run.messages)) }
-    }
-  } by {
-    run_is_accepted(graph, protocol, role, run.messages)
-  }
-
-  proof network.projection_is_safe(steps, graph, protocol)
-  proof network.projection_never_sticks(graph, protocol)
+  proof if lanes is none { projection_keeps_promises(steps, graph, protocol) }
   protocol
-}
-
-fn project_lanes<Role: Name, Label: Name>(
-  graph: Flow<Role, Label>,
-  take roles: Set<Role>,
-  max_states: Size,
-) -> Protocol<Role, Label> fails Rejection<Role, Label> {
-  proved require start < graph.nodes.size and graph.is_among(roles)
-  claim if succeeds { result.has_no_machine_over(max_states) }
-  claim if fails :too_many_states(excess) { excess.limit == max_states }
-
-  lanes = Lanes(graph, roles)
-  machines = roles.map(
-    role => Frozen.of(side_by_side.machine_for(lanes, role, max_states))
-  ) catch e {
-    match e {
-      unseen_choice.UnseenChoice(unseen) => fail :unseen_choice(unseen)
-      projection.TooManyStates(excess) => fail :too_many_states(excess)
-    }
-  }
-
-  Protocol { roles_in_order: roles, machines }
 }
 
 // Returns the roles in the order in which the description first mentions them.

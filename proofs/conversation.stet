@@ -12,6 +12,38 @@ internal spec fn Protocol.is_projection_of(self, graph: Flow<Role, Label>) -> Bo
   }
 }
 
+// What `project` claims of a description that has no side-by-side step.
+proof fn projection_keeps_promises<Role: Name, Label: Name>(
+  steps: [Step<Role, Label>],
+  graph: Flow<Role, Label>,
+  protocol: Protocol<Role, Label>,
+) {
+  require start < graph.nodes.size,
+    graph.has_runs_of(steps),
+    graph.is_among(protocol.roles_in_order)
+  require every own in protocol.machines {
+    projection.follows_every_run(graph, own.role, own.states)
+  }
+
+  claim every run: Run<Role, Label> {
+    every role: Role {
+      if runs.allows(steps, run.messages) { protocol.accepts(role, events_of(role, run.messages)) }
+    }
+  } by {
+    run_is_accepted(graph, protocol, role, run.messages)
+  }
+
+  claim network.has_no_surprises(protocol) and network.keeps_to(protocol, steps)
+  claim network.never_deadlocks(protocol) and network.never_sticks(protocol)
+
+  // Every role has a machine, and the lemmas all start from what follows from that.
+  prove every role in protocol.roles_in_order { protocol.machine_of(role) is not none }
+  prove protocol.is_projection_of(graph)
+
+  network.projection_is_safe(steps, graph, protocol)
+  network.projection_never_sticks(graph, protocol)
+}
+
 internal proof fn run_is_accepted<Role: Name, Label: Name>(
   graph: Flow<Role, Label>,
   protocol: Protocol<Role, Label>,
