@@ -1,5 +1,9 @@
 // Turns an unseen choice that was found in a role's lane into one about the description. A lane's
 // runs have cues, and go through only one of the role's shares of each step.
+//
+// So each alternative's run is first filled in with the other shares, which makes it a Story. If
+// the role's next event is a cue, the story then goes on to a real message, which makes an Outlook.
+// There may be several, and the answer is the first two that show the role different messages.
 part proofs/retelling
 
 import ./description { Name }
@@ -19,14 +23,7 @@ internal fn retell<Role: Name, Label: Name>(
   claim terminates
 
   teller = Teller { lanes, own, in_turn: lanes.of(bystander), actor: unseen.role }
-
-  // What lies beyond a share only shows once the role's other shares have ended too. But if that
-  // looks just like more of the share, one of those has to supply the difference.
-  ends_others =
-    [unseen.first.next, unseen.second.next].any(next => next is none | some(:send(_, :join(_, _))))
-  var (one, other) = teller.outlooks(unseen, ends_others)
-  if one.next == other.next { (one, other) = teller.outlooks(unseen, ends_others: false) }
-
+  (one, other) = teller.contrast(unseen)
   first = teller.alternative(role, unseen.first, one)
   second = teller.alternative(role, unseen.second, other)
   UnseenChoice { role, chooser: first.opening.from, place: unseen.place, first, second }
@@ -63,46 +60,73 @@ fn Teller.alternative(
   }
 }
 
-// Returns both alternatives' outlooks, with different next messages if they can have them.
-fn Teller.outlooks(
-  self,
-  unseen: UnseenChoice<Actor, Token>,
-  ends_others: Bool,
-) -> (Outlook, Outlook) {
+// How far a run takes the role's other shares of a step that's still under way.
+type OtherShares = ended | not_begun
+
+// Returns an outlook for each alternative, with different next messages if they can have them.
+fn Teller.contrast(self, unseen: UnseenChoice<Actor, Token>) -> (Outlook, Outlook) {
   proved require @can_tell(unseen.first) and @can_tell(unseen.second)
   claim @knows_all_of(result.0) and @knows_all_of(result.1)
 
-  second = @outlook(unseen.second, ends_others, @outlook(unseen.first, ends_others).next)
-  (@outlook(unseen.first, ends_others, second.next), second)
+  // What lies beyond a share only shows once the role's other shares have ended too.
+  if (is_at_share_end(unseen.first) or is_at_share_end(unseen.second))
+      and first_that_differ(@outlooks(unseen.first, :ended), @outlooks(unseen.second, :ended))
+        is some(pair) {
+    return pair
+  }
+
+  // Either no share is over, or what lies beyond it looks just like more of it. With the other
+  // shares still to come, one of those can supply the difference.
+  ones = @outlooks(unseen.first, :not_begun)
+  others = @outlooks(unseen.second, :not_begun)
+  first_that_differ(ones, others) else (ones[0], others[0])
 }
 
-fn Teller.outlook(
+fn is_at_share_end(side: Alternative<Actor, Token>) -> Bool {
+  side.next is none | some(:send(_, :join(_, _)))
+}
+
+fn first_that_differ(ones: [Outlook], others: [Outlook]) -> (Outlook, Outlook)? {
+  claim if result is some((one, other)) { ones.has(one) and others.has(other) }
+
+  for one in ones {
+    if others.first_where(each => each.next != one.next) is some(other) { return (one, other) }
+  }
+
+  none
+}
+
+// Returns the alternative's nearest outlook, and then the nearest with another message, if there's
+// one. Two are enough, since the opposite alternative's message can't be the same as both.
+fn Teller.outlooks(
   self,
   side: Alternative<Actor, Token>,
-  ends_others: Bool,
-  unwanted: Token? = none,
-) -> Outlook {
+  other_shares: OtherShares,
+) -> List<Outlook> {
   proved require @can_tell(side)
-  claim @knows_all_of(result)
+  claim result.size > 0 and every outlook in result { @knows_all_of(outlook) }
 
-  story = @story(side, ends_others)
+  story = @story(side, other_shares)
   next = side.next.map(event => lane.token_of(event))
-  if next is some(:message(_)) { return Outlook { run: story.tokens, next } }
+  if next is some(:message(_)) { return [Outlook { run: story.tokens, next }] }
 
   // The role's next message is beyond a cue, or in a share that the story hasn't begun.
   boundary: Boundary = if next is some(:share(_, _)) { :step_begins } else { :share_ends }
   for node in [story.node] + story.idle.reversed() {
-    path = @to_event(node, story.may_join, unwanted) else @to_event(node, story.may_join, none)
-    if path is some(tokens) {
-      return Outlook {
-        run: story.tokens + tokens[..tokens.size - 1],
-        next: tokens.last(),
-        boundary,
-      }
+    nearest = @to_event(node, story.may_join, other_than: none) else continue
+    var paths: List<List<Token>> = [nearest]
+    if @to_event(node, story.may_join, other_than: nearest.last()) is some(path) {
+      paths.push(path)
     }
+
+    return paths.map(path => Outlook {
+      run: story.tokens + path[..path.size - 1],
+      next: path.last(),
+      boundary,
+    })
   }
 
-  Outlook { run: story.tokens, next: none }
+  [Outlook { run: story.tokens, next: none }]
 }
 
 // A run in a lane, with the role's other shares filled in.
@@ -118,8 +142,7 @@ data Story {
 }
 
 // The other shares go where the role picks one, so that both runs have them at the same point.
-// Those of a step that's still under way are left out, unless `ends_others` asks for them.
-fn Teller.story(self, side: Alternative<Actor, Token>, ends_others: Bool) -> Story {
+fn Teller.story(self, side: Alternative<Actor, Token>, other_shares: OtherShares) -> Story {
   proved require @can_tell(side)
   claim never panics
   claim terminates
@@ -132,7 +155,7 @@ fn Teller.story(self, side: Alternative<Actor, Token>, ends_others: Bool) -> Sto
   }
 
   var story = Story {}
-  if ends_others { story.may_join = under_way.map(open => open.1) }
+  if other_shares == :ended { story.may_join = under_way.map(open => open.1) }
   for at, message in side.run {
     invariant @is_sound(story) and @own.after(start, side.run[..at]) == story.node
 
@@ -143,7 +166,7 @@ fn Teller.story(self, side: Alternative<Actor, Token>, ends_others: Bool) -> Sto
 
       :share(fork, _) = other.message.label else continue
       if other.message == message { continue }
-      if (ends_others or not under_way.has((at, fork)))
+      if (other_shares == :ended or not under_way.has((at, fork)))
           and @way_through(fork, other.target) is some(tokens) {
         story.tokens.append(tokens)
       } else {
@@ -168,7 +191,7 @@ fn Teller.way_through(self, fork: ForkId, first: NodeId) -> List<Token>? {
 }
 
 // Returns a path whose last edge is the role's first event on it.
-fn Teller.to_event(self, node: NodeId, may_join: [ForkId], unwanted: Token?) -> List<Token>? {
+fn Teller.to_event(self, node: NodeId, may_join: [ForkId], other_than: Token?) -> List<Token>? {
   proved require node < @own.nodes.size
   claim if result is some(tokens) { tokens.size > 0 and @knows(tokens) }
 
@@ -180,7 +203,7 @@ fn Teller.to_event(self, node: NodeId, may_join: [ForkId], unwanted: Token?) -> 
     } else {
       not @is_event(edge)
     },
-    edge => @is_event(edge) and edge.message.label != unwanted,
+    edge => @is_event(edge) and edge.message.label != other_than,
   )
 }
 
