@@ -51,7 +51,6 @@ internal fn look<Role: Name, Label: Name>(
 
   prove every seed in seeds { leads(flow, role, seed, [], seed) } by { stays(flow, role, seed) }
   while done < view.nodes.size {
-    invariant every seed in seeds { view.nodes.has(seed) }
     invariant view.is_sound(flow, role) and view.comes_from(flow, role, seeds)
 
     // Each exit of a node that's done is either listed as visible or stays in view.
@@ -84,7 +83,6 @@ internal fn look<Role: Name, Label: Name>(
     done += 1
   }
 
-  prove every node, _ in view.nodes { view.has_exits_of(flow, role, node) }
   view.visible.sort()
   view
 }

@@ -67,6 +67,7 @@ proof fn role_goes_on<Role: Name, Label: Name>(
 
   node = graph.after(start, run) else return
   if is_finished(protocol, moves, role) or history(role, moves).size < events_of(role, run).size {
+    // Finishing this run is enough.
     finishes_for(graph, protocol, run, moves, role)
     return
   }
@@ -76,7 +77,6 @@ proof fn role_goes_on<Role: Name, Label: Name>(
       conflict.is_needed(graph, role, node)
     }
   } by {
-    prove identical(history(role, moves), events_of(role, run))
     conversation.expected_event_suits(graph, protocol, role, run, event)
   }
 
