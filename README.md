@@ -1,11 +1,37 @@
 # conversation
 
-Describe a conversation among several roles once, as messages, choices, loops and parts that run
-side by side. This Stet package derives each role's state machine, and a monitor that checks its
-sends and receives. If a role would have to act on a choice that it was never told about, the
-description is rejected.
+This Stet package is for programs in which several parties exchange messages, such as a buyer, a
+seller and a bank. You describe their conversation once, as messages, choices, loops and parts that
+run side by side. The package *projects* that description, which gives each role a state machine,
+and a monitor that checks the role's sends and receives. If a role would have to act on a choice
+that it was never told about, the description is rejected. The package carries no messages itself,
+so read "Following it" before you connect it to your queues.
 
-Add it to your project with `stet add PATH_TO_THIS_FOLDER local/conversation`.
+## What you can rely on
+
+If a description has no side-by-side step, it's **proved** that the monitors accept every run that
+it allows. It's also proved that participants who follow their machines never deadlock, never read a
+message that they don't expect, and never stray from the description. That assumes that each run has
+queues of its own, which are reliable, keep their order and never make a sender wait. If a
+description has a side-by-side step, those promises are **only tested**.
+
+For every description, it's proved that no machine passes the limit on states, and that a monitor
+that refuses an event stays as it was and says what it expected. It's only tested that good
+descriptions aren't turned away, and speed is only measured. "What's proved, and what's tested" has
+the full account.
+
+## A first program
+
+In an empty folder, create a project and add this package to it. Replace `PATH_TO_THIS_FOLDER` with
+the path of the folder that this README.md is in.
+
+```sh
+stet new . tool empty
+stet add PATH_TO_THIS_FOLDER local/conversation
+```
+
+Replace src/main.stet with this program. It describes a checkout, projects it, and has a monitor
+check what the seller does.
 
 ```stet
 import local/conversation { Branch, Step }
@@ -38,7 +64,13 @@ fn main() {
 }
 ```
 
-That prints the bank's machine, and the refusal of the seller's mistake:
+Then run it:
+
+```sh
+stet run
+```
+
+It prints the bank's machine, and the refusal of the seller's mistake:
 
 ```text
 0: receive charge from seller -> 1
@@ -47,7 +79,8 @@ That prints the bank's machine, and the refusal of the seller's mistake:
 seller can't send cancel to bank: expected to send charge to bank
 ```
 
-Leave the `cancel` message out of the description, and `project` fails with this:
+Each line of a machine gives a state, an event that's allowed there, and the state that follows. If
+you leave the `cancel` message out of the description, `project` fails with this:
 
 ```text
 bank can't tell which branch buyer chose at [0, 1]: after (buyer -> seller: accept) it may have to receive charge from seller, but after (buyer -> seller: decline) it may be finished
@@ -64,9 +97,9 @@ numbers, Text and records of those. A description is a list of steps, so two joi
 |-|-|
 | `:message(from, to, label)` | One role sends a message to another. |
 | `:choice(chooser, branches)` | The chooser picks a `Branch { to, label, steps }`, and begins it by sending `label` to `to`. The steps after the choice come next. |
-| `:loop(name, steps)` | Runs the steps. Reaching their end leaves the loop. |
-| `:repeat(name)` | Goes back to the start of the nearest enclosing loop with that name. |
-| `:side_by_side(parts)` | Runs every part, each a list of steps, interleaved in any way. A role goes on to the later steps once it has done its own share of every part. |
+| `:loop(name, steps)` | The steps run in order. Reaching their end leaves the loop. |
+| `:repeat(name)` | The conversation goes back to the start of the nearest enclosing loop with that name. |
+| `:side_by_side(parts)` | Each part is a list of steps, and they all run, interleaved in any way. A role goes on to the later steps once it has done its own share of every part. |
 
 `project(steps)` returns a `Protocol`, or fails with one of three cases, which can be printed. The
 first two have a `place`, which is the path of indexes, from 0, through the lists of steps, branches
@@ -81,13 +114,14 @@ and parts.
 - `:too_many_states(t)` gives a `role` whose machine would have more states than the `limit`. See
   "Time and size" below.
 
-A role needn't hear of a choice from the chooser, or at once, or at all. It only has to know these
-things at each point, from the messages that it has sent and received:
+A role needn't hear of a choice from the chooser, or at once, or at all. It only has to meet four
+conditions at each point, going by the messages that it has sent and received:
 
-1. Whether it has finished.
-2. Whether it's its turn to send.
-3. That whatever it may send is right in every branch that it may be in.
-4. If it's waiting for several peers, that no later message from the wrong one can arrive first.
+1. It has to know whether it has finished.
+2. It has to know whether it's its turn to send.
+3. Whatever it may send has to be right in every branch that it may be in.
+4. If it's waiting for several peers, it has to be sure that no later message from the wrong one can
+   arrive first.
 
 The check is conservative, so it turns some safe conversations away. The usual cure is for the
 chooser to send the role a different message in each branch. If a branch has choices inside it, look
@@ -113,10 +147,8 @@ may cross in transit. If a part has no way to end, nothing can follow the step, 
 it still run.
 
 Nobody need be told which part moves first. Real choices are checked as ever, and a role that's in
-several parts has to know two more things:
-
-5. That the step has begun.
-6. When each of its shares is over.
+several parts also has to know that the step has begun, and when each of its *shares* is over. A
+share is what the role does in one part.
 
 If it can't, the rejection's alternative has a `boundary`, which is `:step_begins` or `:share_ends`.
 If a choice can send a part into an endless loop, any role that has later steps must be told of it.
@@ -168,15 +200,15 @@ different shares all have to be made.
 
 | Call | What it does |
 |-|-|
-| `protocol.roles()` | Lists the roles. |
-| `protocol.machine(role)` | Returns a role's machine. Its `states` each map an event to the next state, starting from state 0. Its `gates` are described above. |
-| `protocol.monitor(role)` | Returns a new monitor, for one role in one run. Like `machine`, it fails with `UnknownRole` if `roles()` doesn't list the role. |
-| `protocol.cast(names)` | Returns a new protocol whose roles go by other names, as described below. |
-| `monitor.send(to, label)`, `monitor.receive(from, label)`, `monitor.step(event)` | Accepts an event, or fails with `Unexpected { role, event, expected }` and stays as it was. |
-| `monitor.expected()` | Lists the events that it would accept: all `:send(to, label)`, or all `:receive(from, label)`. In a side-by-side step, it lists those of every unfinished share. |
-| `monitor.waiting_for()` | Lists the peers to read from, which are the senders of the expected receives. |
-| `monitor.is_finished()` | Says whether the role has nothing more to do, in any share or after them. |
-| `monitor.state`, `monitor.shares` | The machine's current state. While that's a split, `shares` has the state of each share, and otherwise it's empty. |
+| `protocol.roles()` | It lists the roles. |
+| `protocol.machine(role)` | It returns a role's machine. Its `states` each map an event to the next state, starting from state 0. Its `gates` are described above. |
+| `protocol.monitor(role)` | It returns a new monitor, for one role in one run. Like `machine`, it fails with `UnknownRole` if `roles()` doesn't list the role. |
+| `protocol.cast(names)` | It returns a new protocol whose roles go by other names, as described below. |
+| `monitor.send(to, label)`, `monitor.receive(from, label)`, `monitor.step(event)` | It accepts an event, or fails with `Unexpected { role, event, expected }` and stays as it was. |
+| `monitor.expected()` | It lists the events that it would accept: all `:send(to, label)`, or all `:receive(from, label)`. In a side-by-side step, it lists those of every unfinished share. |
+| `monitor.waiting_for()` | It lists the peers to read from, which are the senders of the expected receives. |
+| `monitor.is_finished()` | It says whether the role has nothing more to do, in any share or after them. |
+| `monitor.state`, `monitor.shares` | `state` is the machine's current state. While that's a split, `shares` has the state of each share, and otherwise it's empty. |
 
 ## Casting it for one run
 
@@ -258,7 +290,7 @@ participants, and what they say of participants who follow their machines assume
   mix-up.
 - A role reads only from the peers that it's waiting for, and from whichever of them has a message.
 
-Proved of every description that `project` accepts, **if it has no side-by-side step**:
+These are proved of every description that `project` accepts, **if it has no side-by-side step**:
 - Each role's monitor accepts its part of every run that the description allows.
 - Participants who follow their machines never read a message that they don't expect.
 - They never deadlock. If nobody can move, everyone has finished and every message has been read.
@@ -267,14 +299,14 @@ Proved of every description that `project` accepts, **if it has no side-by-side 
   promised, since a chooser may go round a loop forever.
 - Whatever they do is part of one run that the description allows.
 
-Proved of the calls, **if the description has no side-by-side step**:
+These are proved of the calls, **if the description has no side-by-side step**:
 - An `:unseen_choice` gives two runs that the description allows, and that look the same to the
   role. They part where the chooser sends one opening or the other. After each run, the role really
   may have to do that run's `next`, or really has finished if there's none, and the two differ.
 - No machine has a gate. A new monitor is at its machine's start, and takes the transition for each
   event that it accepts.
 
-Proved of the calls, **with or without that step**:
+These are proved of the calls, **with or without that step**:
 - `project` ends with a protocol or a rejection. Its only panic is overflowing the stack.
 - No machine has more states than the limit, even after a cast. A `:too_many_states` gives the limit
   that was in force.
@@ -285,7 +317,7 @@ Proved of the calls, **with or without that step**:
   `waiting_for` and `is_finished` agree with those states.
 - An event doesn't move a share that wasn't expecting it, unless that share was waiting at a gate.
 
-Proved of `cast`, for any protocol, including one that has been cast already:
+These are proved of `cast`, for any protocol, including one that has been cast already:
 - It ends, and can't panic. It fails exactly when the table lists an unknown role or two roles would
   share a name. The failure gives such a role, or two such roles and that name.
 - The new protocol's roles are the first one's, in order, under their new names. Each has the same
@@ -301,27 +333,26 @@ The proofs rest on definitions that are short enough to read. runs.stet says whi
 description allows, network.stet what following a machine means, and casting.stet what it means for
 only the names to change.
 
-Only tested, on examples and on random descriptions with up to seven roles:
-- For a description with a side-by-side step, that every run is accepted, that nobody is surprised
-  or stuck, that no message is left unread, that nobody strays, and that a rejection is true. Since
-  messages of different parts may cross, each role's events are checked against a run of its own,
-  which must agree with all that anyone has sent.
-- That a monitor goes through gates as this page says, without hanging, and expects just what the
-  description has next, so that no part holds up another. Also that no two shares expect the same
-  event, which roles have gates, and that sizes add up.
-- That a good description isn't turned away. A well-formed one is accepted if each chooser begins
-  every branch by telling all the other roles which it is, and examples show the other merges.
-  Nothing proves that a rejection was needed.
-- That `:too_many_states` is only reported of a role whose machine really would pass the limit, and
-  that raising the limit never changes a protocol that was accepted.
-- Which descriptions are `:malformed`, with the flaw and its place, and which problem is
-  reported when there are several.
-- That a cast protocol accepts every run of the description under the new names, and no others. The
-  tests compare it with projecting the renamed description. Also which of a cast's problems is
-  reported when there are several.
-- An unseen choice's `place` and branch indexes.
-- That `roles()` lists just the description's roles, in the order in which they're first mentioned.
-- That a state is all sends or all receives, and all printed text.
+These are **only tested**, on examples and on random descriptions with up to seven roles:
+- With a side-by-side step, every run is accepted, nobody is surprised or stuck, no message is left
+  unread, nobody strays, and a rejection is true. Since messages of different parts may cross, each
+  role's events are checked against a run of its own, which must agree with all that anyone has
+  sent.
+- A monitor goes through gates as this page says, without hanging, and expects just what the
+  description has next, so no part holds up another. No two shares expect the same event, only a
+  role that's in two parts at once has gates, and sizes add up.
+- A good description isn't turned away. A well-formed one is accepted if each chooser begins every
+  branch by telling all the other roles which it is, and examples show the other merges. Nothing
+  proves that a rejection was needed.
+- `:too_many_states` is only reported of a role whose machine really would pass the limit, and
+  raising the limit never changes a protocol that was accepted.
+- The right descriptions are `:malformed`, with the right flaw and place.
+- When a description or a cast has several problems, the one that's reported is as NOTES.md says.
+- A cast protocol accepts every run of the description under the new names, and no others. The tests
+  compare it with projecting the renamed description.
+- An unseen choice has the right `place` and branch indexes.
+- `roles()` lists just the description's roles, in the order in which they're first mentioned.
+- A state is all sends or all receives, and all printed text is as this page shows.
 
 The tests check runs, participants and rejections against a reading of descriptions and a
 network of real monitors that share no code with the claims. For surprises, deadlocks and unread
@@ -329,3 +360,34 @@ messages, that tries every order of events, with up to two messages in each queu
 side-by-side step, it does so for descriptions of up to four roles and 16 steps. The time that
 `project` and `cast` take is only measured, by the scripts in test/, on examples and on large shapes
 drawn at random.
+
+## Working on the package
+
+**The code** is in the top folder and in race/. Start with conversation.stet, which is all that
+users import. A description goes through these files:
+
+| File | What it does |
+|-|-|
+| description.stet, flow.stet | They define the steps, and turn them into a graph or find them malformed. |
+| projection.stet, view.stet | They derive a role's machine from what the role can see of the graph. |
+| conflict.stet | It has the rules that decide whether a role knows enough to act. |
+| race/ | It searches for a message that could overtake another. race/race.stet explains its files. |
+| unseen_choice.stet | It traces a conflict back to the choice that caused it. |
+| lane.stet, side_by_side.stet, retelling.stet | They turn a graph with side-by-side steps into one that can be projected, and turn the machine or the rejection back. |
+| machine.stet | It has the machines and their monitors. |
+
+**The proofs** begin with the claims at the top of each function. Those that users rely on are in
+conversation.stet, machine.stet and proved.stet, and their terms are defined there and in runs.stet,
+network.stet and casting.stet. The lemmas are in proofs/ and race/proofs/. `stet prove --thorough`
+checks them all. Commit what it saves in proofs/found/.
+
+**The tests** in tests/ use the package as a user would, and share the helpers and examples in
+helpers.tests, examples.tests and shop.tests. A .tests file beside a module tests that module's
+insides. `stet test` runs both kinds. Some spec functions and slow models look much like the code
+that they check. Keep them apart, or one slip would change both.
+
+**The timing scripts** are in test/, and each begins by saying what it guards. They share the timer
+and the descriptions in test/common/. `stet test --scripts` runs them too, which takes about three
+minutes and 1.2 GB.
+
+NOTES.md lists the rules that a change has to keep.
