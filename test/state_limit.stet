@@ -1,4 +1,5 @@
-// Projects descriptions whose machines are at or far beyond the default limit on states.
+// The limit on states should stop a huge machine in seconds. This projects descriptions whose
+// machines are at or far beyond the default limit.
 import conversation { Branch, Protocol, Rejection, Step, TooManyStates }
 import ./common/timing { timed }
 import ./common/workloads { Steps, recheck }
