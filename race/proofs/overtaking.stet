@@ -37,7 +37,7 @@ spec fn Search.has_senders_of(self, before: Search<Role>, roles: Set<Role>) -> B
 }
 
 // No more roles are held up at any node than were, and there's no more work unless a node is new.
-spec fn Search.continues(self, before: Search<Role>, bits: Int) -> Bool {
+spec fn Search.continues(self, before: Search<Role>, bits: Size) -> Bool {
   @receiver == before.receiver
     and (every id, held in before.held_up {
       @held_up.get(id) is some(now) and is_within(now, held)
@@ -46,7 +46,7 @@ spec fn Search.continues(self, before: Search<Role>, bits: Int) -> Bool {
       or (@held_up.size == before.held_up.size and @work(bits) <= before.work(bits)))
 }
 
-spec fn Search.work(self, bits: Int) -> Int { total_held(@held_up, bits) + @pending.entries() }
+spec fn Search.work(self, bits: Size) -> Int { total_held(@held_up, bits) + @pending.entries() }
 
 // A node that isn't on the agenda is as it was.
 spec fn Search.requeues_changes(self, before: Search<Role>) -> Bool {
@@ -175,13 +175,13 @@ spec fn is_below(set: BitSet, bits: Int) -> Bool {
   }
 }
 
-spec fn total_held(held_up: Map<NodeId, BitSet>, bits: Int) -> Int {
+spec fn total_held(held_up: Map<NodeId, BitSet>, bits: Size) -> Int {
   claim result >= 0
 
   held_up.values().sum(held => count_below(held, bits))
 }
 
-spec fn count_below(set: BitSet, bits: Int) -> Int {
+spec fn count_below(set: BitSet, bits: Size) -> Int {
   claim result >= 0
 
   if bits <= 0 {
@@ -191,7 +191,7 @@ spec fn count_below(set: BitSet, bits: Int) -> Int {
   }
 }
 
-proof fn fewer_bits(inner: BitSet, outer: BitSet, bits: Int) {
+proof fn fewer_bits(inner: BitSet, outer: BitSet, bits: Size) {
   require is_within(inner, outer)
   claim count_below(inner, bits) <= count_below(outer, bits)
   claim if any bit in 0..bits { outer.has(bit) and not inner.has(bit) } {
